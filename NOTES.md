@@ -1,0 +1,20 @@
+# Notes
+
+## Open questions
+- **How small is "a small design"?** Showing that only one route fits takes time that grows
+  exponentially with the design, so there has to be a largest one. README.md gives the size.
+- **Must the thread begin and end on the front?** Here it does, so the back always has one stitch
+  fewer than the front. The loose ends aren't stitches, and aren't drawn.
+- **Which way is the cloth turned over?** Here it's from left to right, like the page of a book.
+
+## Rules that must always hold
+1. The front of the puzzle is my design, with no stitch added, moved or left out.
+2. The key is one unbroken thread. It sews every stitch once, and changes sides after each.
+3. Only one route fits the numbers on the puzzle, and it's the key's.
+4. I'm given no number that I don't need: without any one of them, a second route would fit.
+5. The back is drawn as I'd see it with the cloth turned over.
+6. I can tell every stitch from the others, and see which stitch a number belongs to.
+7. Nothing on the puzzle but its numbers gives the order away.
+
+## Other rules
+- A route sewn backward is another route, so every puzzle has at least one number.
