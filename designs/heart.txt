@@ -1,0 +1,11 @@
+. o-o . o-o .
+ /   \ /   \
+o . . o . . o
+|           |
+o . . . . . o
+ \         /
+. o . . . o .
+   \     /
+. . o . o . .
+     \ /
+. . . o . . .
