@@ -1,0 +1,129 @@
+// Looks for a rival: a second route that fits a puzzle's numbers.
+//
+// It works as a person does with pencil marks. It lists the passes that each step could be, crosses
+// out those that the rules forbid, and guesses only when nothing more can be crossed out.
+import ./cloth { Stitch, max_holes_across }
+import ./route { Hint, Pass, StitchId, follows_rules, max_stitches, side_at }
+
+// The passes that are still possible at each step.
+type Choices = List<List<Pass>>
+
+pub fn find_rival(stitches: [Stitch], hints: [Hint], key: [Pass]) -> List<Pass>? {
+  var choices = Choices()
+  for step in 0..stitches.size { choices.push(passes_at(step, stitches, hints)) }
+  explore(choices, stitches, key)
+}
+
+fn passes_at(step: Size, stitches: [Stitch], hints: [Hint]) -> List<Pass> {
+  var passes = List<Pass>()
+  for id, stitch in stitches {
+    if stitch.side == side_at(step) and hints.all(hint => hint.step != step or hint.stitch == id) {
+      passes.push(Pass { stitch: StitchId(id), from: stitch.first, to: stitch.last })
+      passes.push(Pass { stitch: StitchId(id), from: stitch.last, to: stitch.first })
+    }
+  }
+
+  passes
+}
+
+fn explore(take choices: Choices, stitches: [Stitch], key: [Pass]) -> List<Pass>? {
+  if not narrow(edit choices) { return none }
+  step = step_to_guess(choices) else {
+    only = choices.map(passes => passes[0])
+    return if only != key and follows_rules(stitches, only) { only } else { none }
+  }
+
+  // Most rivals differ from the key in just one stretch, so its pass is the best first guess.
+  for guess in choices[step].sorted_by(pass => pass != key[step]) {
+    var guessed = choices
+    guessed[step] = [guess]
+    if explore(guessed, stitches, key) is some(rival) { return rival }
+  }
+
+  none
+}
+
+// The undecided step that has the fewest choices.
+fn step_to_guess(choices: Choices) -> Size? {
+  var best: Size? = none
+  for step, passes in choices {
+    if passes.size < 2 { continue }
+    if best is some(other) and choices[other].size <= passes.size { continue }
+    best = step
+  }
+
+  best
+}
+
+// Crosses out all that it can. Returns false if it finds that no route is left.
+fn narrow(edit choices: Choices) -> Bool {
+  loop {
+    before = choices.sum(passes => passes.size)
+    for step in 1..choices.size { keep_continuing(edit choices[step], choices[step - 1]) }
+    for step in reverse 1..choices.size { keep_leading_to(edit choices[step - 1], choices[step]) }
+    reserve_settled_stitches(edit choices)
+    if not place_lone_stitches(edit choices) { return false }
+    if choices.any(passes => passes.is_empty()) { return false }
+    if choices.sum(passes => passes.size) == before { return true }
+  }
+}
+
+// A pass has to start where one of the step before can end.
+fn keep_continuing(edit passes: List<Pass>, previous: [Pass]) {
+  var is_end = [[false; max_holes_across]; max_holes_across]
+  for pass in previous { is_end[pass.to.row][pass.to.column] = true }
+  passes.retain(pass => is_end[pass.from.row][pass.from.column])
+}
+
+// A pass has to end where one of the next step can start.
+fn keep_leading_to(edit passes: List<Pass>, next: [Pass]) {
+  var is_start = [[false; max_holes_across]; max_holes_across]
+  for pass in next { is_start[pass.from.row][pass.from.column] = true }
+  passes.retain(pass => is_start[pass.to.row][pass.to.column])
+}
+
+// If a step can only be one stitch, no other step can be that stitch.
+fn reserve_settled_stitches(edit choices: Choices) {
+  var settled_at: [Size?; max_stitches] = [none; max_stitches]
+  for step, passes in choices {
+    first = passes.first() else continue
+    if passes.all(pass => pass.stitch == first.stitch) { settled_at[first.stitch] = step }
+  }
+
+  for step in 0..choices.size {
+    choices[step].retain(pass => settled_at[pass.stitch] is none or settled_at[pass.stitch] == step)
+  }
+}
+
+// The steps at which a stitch could still be sewn.
+type Steps = nowhere | only(Size) | several
+
+fn steps_of_stitches(choices: Choices) -> [Steps; max_stitches] {
+  var steps = [Steps.nowhere; max_stitches]
+  for step, passes in choices {
+    for pass in passes {
+      steps[pass.stitch] = match steps[pass.stitch] {
+        :nowhere => :only(step)
+        :only(other) if other == step => :only(step)
+        :only(_) | :several => :several
+      }
+    }
+  }
+
+  steps
+}
+
+// If a stitch can only be at one step, that step is that stitch. Returns false if a stitch can't be
+// at any.
+fn place_lone_stitches(edit choices: Choices) -> Bool {
+  steps = steps_of_stitches(choices)
+  for stitch in 0..choices.size {
+    match steps[stitch] {
+      :nowhere => return false
+      :only(step) => choices[step].retain(pass => pass.stitch == stitch)
+      :several => {}
+    }
+  }
+
+  true
+}
