@@ -1,0 +1,65 @@
+// Makes a puzzle: sews a design, and numbers stitches until only that route is left.
+import ./backing
+import ./cloth { Design, Hole, Stitch }
+import ./route { Hint, Pass }
+import ./search { find_rival }
+
+pub type Puzzle {
+  pub readonly corner: Hole,  // The bottom right hole of the grid.
+  pub readonly stitches: List<Stitch>,
+  pub readonly hints: List<Hint>,
+  pub readonly key: List<Pass>,
+}
+
+pub fn make(design: Design, seed: Int) -> Puzzle {
+  (stitches, key) = route.sew(backing.plan(design, seed))
+  if not completes(design, stitches) { panic("the planned path doesn't sew the design") }
+  hints = without_spares(stitches, enough_hints(stitches, key), key)
+  Puzzle { corner: design.corner, stitches, hints, key }
+}
+
+// Whether the front of these stitches is the design, and none of them lies on top of another.
+fn completes(design: Design, stitches: [Stitch]) -> Bool {
+  for at, stitch in stitches {
+    if stitches[..at].has(stitch) { return false }
+    if stitch.side is :front and not design.stitches.has(stitch) { return false }
+  }
+
+  design.stitches.all(stitch => stitches.has(stitch))
+}
+
+// Choosing the hints afresh after each new rival takes fewer than adding one for each.
+fn enough_hints(stitches: [Stitch], key: [Pass]) -> List<Hint> {
+  var hints = List<Hint>(), rivals = List<List<Pass>>()
+  while find_rival(stitches, hints, key) is some(rival) {
+    rivals.push(rival)
+    hints = hints_against(rivals, key)
+  }
+
+  hints
+}
+
+// While any of the rivals still fits, numbers the stitch that rules out the most.
+fn hints_against(take rivals: List<List<Pass>>, key: [Pass]) -> List<Hint> {
+  possible = List.filled_by(key.size, step => Hint { stitch: key[step].stitch, step })
+  var hints = List<Hint>()
+  while not rivals.is_empty() {
+    best = possible.min_by(hint => rivals.count(rival => rival[hint.step].stitch == hint.stitch))
+      else panic("a key with a rival has stitches")
+    rivals.retain(rival => rival[best.step].stitch == best.stitch)
+    hints.push(best)
+  }
+
+  hints
+}
+
+// Drops each hint that the others have made needless.
+fn without_spares(stitches: [Stitch], hints: [Hint], key: [Pass]) -> List<Hint> {
+  var kept = copy hints
+  for hint in hints {
+    others = kept.filter(other => other != hint)
+    if find_rival(stitches, others, key) is none { kept = others }
+  }
+
+  kept
+}
