@@ -29,3 +29,35 @@ test "the nearest part of a segment may be its middle or an end" {
   expect Point { x: 1.0, y: 2.0 }.distance_to_segment(start, end) == 2.0
   expect Point { x: 7.0, y: 4.0 }.distance_to_segment(start, end) == 5.0
 }
+
+// The line of a thread. `bow` is how far its middle lies to one side of straight.
+pub data Curve { start: Point, end: Point, bow: F64 }
+
+// The control point of the quadratic Bézier curve.
+pub fn Curve.control(self) -> Point {
+  middle = @start.toward(@end, 0.5)
+  reach = 2.0 * @bow / @start.distance(@end)
+  Point { x: middle.x + (@end.y - @start.y) * reach, y: middle.y - (@end.x - @start.x) * reach }
+}
+
+pub fn Curve.at(self, share: F64) -> Point {
+  control = @control()
+  @start.toward(control, share).toward(control.toward(@end, share), share)
+}
+
+pub fn Curve.distance(self, point: Point) -> F64 {
+  pieces = if @bow == 0.0 { 1 } else { 12 }
+  var nearest = F64.infinity()
+  for piece in 0..pieces {
+    (from, to) = (@at(F64(piece) / F64(pieces)), @at(F64(piece + 1) / F64(pieces)))
+    nearest = min(nearest, point.distance_to_segment(from, to))
+  }
+
+  nearest
+}
+
+test "a bowed thread passes its middle at the distance of its bow" {
+  curve = Curve { start: Point { x: 0.0, y: 0.0 }, end: Point { x: 2.0, y: 0.0 }, bow: 0.25 }
+  expect curve.at(0.5) == Point { x: 1.0, y: -0.25 }
+  expect (curve.distance(Point { x: 1.0, y: 0.0 }) - 0.25).abs() < 0.001
+}

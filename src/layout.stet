@@ -1,0 +1,74 @@
+// Works out where each thread and number goes, on one side of the cloth as a stitcher sees it.
+import ./cloth { Hole, Side, Stitch }
+import ./geometry { Curve, Point, hole_clearance }
+
+// The cloth is turned over from left to right, so the back's columns run the other way.
+pub fn seen_at(hole: Hole, side: Side, corner: Hole) -> Point {
+  front = Point.of(hole)
+  match side {
+    :front => front
+    :back => Point { x: F64(corner.column) - front.x, y: front.y }
+  }
+}
+
+pub data Thread { stitch: Stitch, curve: Curve, label: Point }
+
+pub const label_radius = 0.135
+
+// Lays out one side's stitches. They're sorted first, so that nothing in the result depends on the
+// order in which they're sewn.
+pub fn threads(stitches: [Stitch], side: Side, corner: Hole) -> List<Thread> {
+  holes = stitches
+    .flat_map(stitch => [stitch.first, stitch.last])
+    .map(hole => seen_at(hole, side, corner))
+  shown = stitches.filter(stitch => stitch.side == side)
+  var laid = List<Thread>()
+  for stitch in shown.sorted_by(stitch => (stitch.first, stitch.last)) {
+    (start, end) = (seen_at(stitch.first, side, corner), seen_at(stitch.last, side, corner))
+    curve = clear_curve(start, end, holes)
+    laid.push(Thread { stitch, curve, label: curve.at(0.5) })
+  }
+
+  // Later rounds let a label use the room that another has left.
+  for _ in 0..3 {
+    for at in 0..laid.size { laid[at].label = clear_spot(laid[at], laid, holes) }
+  }
+
+  laid
+}
+
+const bows = [0.0, 0.15, -0.15, 0.32, -0.32, 0.45, -0.45]
+
+// A thread is straight unless it would run over a hole that's in use, and seem to end there.
+fn clear_curve(start: Point, end: Point, holes: [Point]) -> Curve {
+  others = holes.filter(hole => hole != start and hole != end)
+  curves = bows.map(bow => Curve { start, end, bow })
+  curves.max_by(curve => {
+    var room = hole_clearance
+    for hole in others { room = min(room, curve.distance(hole)) }
+    room
+  }) else panic("there are bows to choose from")
+}
+
+// Shares of the way along a thread, from its middle outward.
+const label_shares = List
+  .filled_by(41, at => at - 20)
+  .sorted_by(offset => offset.abs())
+  .map(offset => 0.5 + 0.02 * F64(offset))
+
+// The spot nearest the thread's middle that's well clear of holes, other threads and their labels,
+// or else the clearest that there is.
+fn clear_spot(thread: Thread, all: [Thread], holes: [Point]) -> Point {
+  others = all.filter(other => other.stitch != thread.stitch)
+  spots = label_shares.map(share => thread.curve.at(share))
+  spots.max_by(spot => {
+    var room = 1.7 * label_radius
+    for hole in holes { room = min(room, spot.distance(hole) - label_radius / 2.0) }
+    for other in others {
+      room = min(room, other.curve.distance(spot))
+      room = min(room, spot.distance(other.label) - 1.8 * label_radius)
+    }
+
+    room
+  }) else panic("there are spots to choose from")
+}
