@@ -13,7 +13,7 @@ pub Hole is Ordered
 // Such as "C2", for the third hole of the second row.
 pub fn Hole.name(self) -> Text { "{column_letter(@column)}{@row + 1}" }
 
-pub fn column_letter(column: Coordinate) -> Char { Char(column + 'A') }
+pub fn column_letter(column: Coordinate) -> Text { "{Char(column + 'A')}" }
 
 pub type Side = front | back
 

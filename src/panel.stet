@@ -1,0 +1,111 @@
+// Draws one side of the cloth, as SVG.
+import arrays
+import markup
+import ./cloth { Hole, Side, Stitch, column_letter }
+import ./geometry { Curve }
+import ./layout { Thread, label_radius, seen_at }
+
+// Lengths are in the picture's pixels.
+const hole_gap = 88
+const hem = 56  // From the outer holes to the cloth's edge.
+const caption_height = 36
+
+pub fn width(corner: Hole) -> Int { Int(corner.column) * hole_gap + 2 * hem }
+pub fn height(corner: Hole) -> Int { caption_height + Int(corner.row) * hole_gap + 2 * hem }
+
+pub table thread_color(side: Side) -> Str {
+  :front => "#b5283c"
+  :back  => "#2c5f94"
+}
+
+table caption(side: Side) -> Str {
+  :front => "Front"
+  :back  => "Back, turned over"
+}
+
+table cloth_color(side: Side) -> Str {
+  :front => "#fbf5e6"
+  :back  => "#f1ede3"
+}
+
+fn pixels(gaps: F64) -> Text { (gaps * F64(hole_gap)).to_fixed(1) }
+
+// A number to print on a stitch.
+pub data Label { number: Int }
+
+// The panel's top left corner is at the origin.
+pub fn draw(side: Side, corner: Hole, stitches: [Stitch], labels: Map<Stitch, Label>) -> Html {
+  threads = layout.threads(stitches, side, corner)
+  strands = threads.map(thread => strand(thread.curve, thread_color(side)))
+  badges =
+    threads.filter_map(thread => labels.get(thread.stitch).map(label => badge(thread, label)))
+  """
+    <text y="22" font-size="22" font-style="italic" fill="{thread_color(side)}">{caption(side)}</text>
+    <rect y="{caption_height}" width="{width(corner)}" height="{height(corner) - caption_height}"
+      rx="10" fill="{cloth_color(side)}" stroke="#cdbf9f" stroke-width="1.5"/>
+    <g class="{side.name}" transform="translate({hem} {caption_height + hem})"
+      font-family="Helvetica, Arial, sans-serif" font-size="14" text-anchor="middle">
+    {coordinates(side, corner)}{grid(corner)}{strands}{holes(side, corner, stitches)}{badges}</g>
+    """
+}
+
+fn coordinates(side: Side, corner: Hole) -> Html {
+  var names = List<Html>()
+  for column in 0..=corner.column {
+    x = pixels(seen_at(Hole { row: 0, column }, side, corner).x)
+    names.push("<text class='column' x='{x}' y='-32'>{column_letter(column)}</text>\n")
+  }
+
+  for row in 0..=Int(corner.row) {
+    names.push("<text class='row' x='-38' y='{row * hole_gap}' dy='5'>{row + 1}</text>\n")
+  }
+
+  "<g fill='#857759'>\n{names}</g>\n"
+}
+
+fn grid(corner: Hole) -> Html {
+  var dots = List<Html>()
+  for row in 0..=Int(corner.row) {
+    for column in 0..=Int(corner.column) {
+      dots.push("<circle cx='{column * hole_gap}' cy='{row * hole_gap}' r='2.5'/>\n")
+    }
+  }
+
+  "<g fill='#cdbf9f'>\n{dots}</g>\n"
+}
+
+// The holes that are in use go over the threads, so that two stitches in a line don't look like
+// one.
+fn holes(side: Side, corner: Hole, stitches: [Stitch]) -> Html {
+  var dots = List<Html>()
+  for hole in Set.of(stitches.flat_map(stitch => [stitch.first, stitch.last]).sorted()) {
+    at = seen_at(hole, side, corner)
+    dots.push("<circle cx='{pixels(at.x)}' cy='{pixels(at.y)}' r='6.5'/>\n")
+  }
+
+  "<g stroke='#fff' stroke-width='2.5'>\n{dots}</g>\n"
+}
+
+// The pale dashes suggest the thread's twist.
+fn strand(curve: Curve, color: Str) -> Html {
+  [start, control, end] =
+    arrays.map([curve.start, curve.control(), curve.end], at => "{pixels(at.x)} {pixels(at.y)}")
+  line = "M {start} Q {control} {end}"
+  """
+    <g class="stitch" fill="none" stroke-linecap="round">
+      <path d="{line}" stroke="#fffdf7" stroke-width="9"/>
+      <path d="{line}" stroke="{color}" stroke-width="6"/>
+      <path d="{line}" stroke="#fff" stroke-opacity="0.3" stroke-width="1.6" stroke-dasharray="5 6"/>
+    </g>\n
+    """
+}
+
+fn badge(thread: Thread, label: Label) -> Html {
+  color = thread_color(thread.stitch.side)
+  """
+    <g class="number" transform="translate({pixels(thread.label.x)} {pixels(thread.label.y)})">
+      <circle r="{pixels(label_radius)}" fill="#fff" stroke="{color}" stroke-width="2"/>
+      <text y="5" font-weight="bold">{label.number}</text>
+    </g>\n
+    """
+}

@@ -1,0 +1,66 @@
+// Puts the two sides of the cloth on a page, as an SVG file.
+import markup
+import ./cloth { Stitch }
+import ./panel { Label }
+import ./puzzle { Puzzle }
+
+// Lengths are in the picture's pixels.
+const margin = 48
+const heading_height = 96
+const panel_gap = 40
+const line_height = 28
+const min_text_width = 900
+
+pub fn puzzle_sheet(made: Puzzle, title: Str) -> Text {
+  count = made.stitches.size
+  labels = Map.of(made.hints, hint => (made.stitches[hint.stitch], Label { number: hint.step + 1 }))
+  rules: List<Text> = [
+    "One thread sewed all {count} stitches, each just once. Number them from 1 to {count}. Only one route fits.",
+    "A stitch runs from one dark hole to the next. There the needle goes through to the other side,",
+    "so odd numbers are on the front and even numbers on the back. Mind the letters: the back is mirrored.",
+    "Tip: the thread begins and ends where a hole has more stitches on the front than on the back.",
+  ]
+  var lines = List<Html>()
+  for at, rule in rules { lines.push("<text y='{at * line_height}'>{rule}</text>\n") }
+  page(made, title, labels, Footer { lines, height: rules.size * line_height })
+}
+
+// What goes under the cloth. Its first baseline is at the origin.
+data Footer { lines: List<Html>, height: Int }
+
+// Where the back goes, from the front. They're side by side unless the design is a long border.
+fn back_offset(made: Puzzle) -> (Int, Int) {
+  (width, height) = (panel.width(made.corner), panel.height(made.corner))
+  if width > 2 * height { (0, height + panel_gap) } else { (width + panel_gap, 0) }
+}
+
+fn content_width(made: Puzzle) -> Int {
+  max(back_offset(made).0 + panel.width(made.corner), min_text_width)
+}
+
+fn page(made: Puzzle, title: Str, labels: Map<Stitch, Label>, footer: Footer) -> Text {
+  (back_x, back_y) = back_offset(made)
+  footer_y = heading_height + back_y + panel.height(made.corner) + margin
+  (width, height) = (content_width(made) + 2 * margin, footer_y + footer.height + margin / 2)
+
+  // A long title is set smaller, to stay on the page. A letter is about two thirds of its size
+  // wide.
+  title_size = min(36, 3 * content_width(made) / (2 * title.char_count() + 1))
+  svg: Html = """
+    <svg xmlns="http://www.w3.org/2000/svg" viewBox="0 0 {width} {height}"
+      font-family="Georgia, 'Times New Roman', serif" font-size="18" fill="#33291f">
+    <title>{title}</title>
+    <rect width="{width}" height="{height}" fill="#fff"/>
+    <text x="{margin}" y="68" font-size="{title_size}">{title}</text>
+    <g transform="translate({margin} {heading_height})">
+    {panel.draw(:front, made.corner, made.stitches, labels)}
+    </g>
+    <g transform="translate({margin + back_x} {heading_height + back_y})">
+    {panel.draw(:back, made.corner, made.stitches, labels)}
+    </g>
+    <g class="footer" transform="translate({margin} {footer_y})">
+    {footer.lines}</g>
+    </svg>\n
+    """
+  svg.xml()
+}
