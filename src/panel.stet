@@ -30,8 +30,8 @@ table cloth_color(side: Side) -> Str {
 
 fn pixels(gaps: F64) -> Text { (gaps * F64(hole_gap)).to_fixed(1) }
 
-// A number to print on a stitch.
-pub data Label { number: Int }
+// A number to print on a stitch. In the key, it also points to the hole where the stitch ends.
+pub data Label { number: Int, toward: Hole? = none }
 
 // The panel's top left corner is at the origin.
 pub fn draw(side: Side, corner: Hole, stitches: [Stitch], labels: Map<Stitch, Label>) -> Html {
@@ -102,10 +102,18 @@ fn strand(curve: Curve, color: Str) -> Html {
 
 fn badge(thread: Thread, label: Label) -> Html {
   color = thread_color(thread.stitch.side)
+  arrow: Html = if label.toward is some(hole) { arrowhead(thread, hole, color) } else { "" }
   """
     <g class="number" transform="translate({pixels(thread.label.x)} {pixels(thread.label.y)})">
-      <circle r="{pixels(label_radius)}" fill="#fff" stroke="{color}" stroke-width="2"/>
+      {arrow}<circle r="{pixels(label_radius)}" fill="#fff" stroke="{color}" stroke-width="2"/>
       <text y="5" font-weight="bold">{label.number}</text>
     </g>\n
     """
+}
+
+fn arrowhead(thread: Thread, toward: Hole, color: Str) -> Html {
+  Curve { start, end, .. } = thread.curve
+  (from, to) = if toward == thread.stitch.last { (start, end) } else { (end, start) }
+  degrees = (to.y - from.y).atan2(to.x - from.x).to_degrees().to_fixed(1)
+  "<path d='M 6 -11 L 23 0 L 6 11 Z' transform='rotate({degrees})' fill='{color}'/>"
 }

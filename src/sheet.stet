@@ -10,6 +10,7 @@ const heading_height = 96
 const panel_gap = 40
 const line_height = 28
 const min_text_width = 900
+const list_column_width = 200
 
 pub fn puzzle_sheet(made: Puzzle, title: Str) -> Text {
   count = made.stitches.size
@@ -23,6 +24,25 @@ pub fn puzzle_sheet(made: Puzzle, title: Str) -> Text {
   var lines = List<Html>()
   for at, rule in rules { lines.push("<text y='{at * line_height}'>{rule}</text>\n") }
   page(made, title, labels, Footer { lines, height: rules.size * line_height })
+}
+
+pub fn key_sheet(made: Puzzle, title: Str) -> Text {
+  rows = made.key.size.ceil_div(content_width(made) / list_column_width)
+  var labels = Map<Stitch, Label>(), lines = List<Html>()
+  for step, pass in made.key {
+    (stitch, number) = (made.stitches[pass.stitch], step + 1)
+    labels[stitch] = Label { number, toward: pass.to }
+    (x, y) = (step / rows * list_column_width, step % rows * line_height)
+    lines.push("""
+      <g class="step" transform="translate({x} {y})">
+        <text x="24" text-anchor="end" font-weight="bold">{number}</text>
+        <text x="34" font-style="italic" fill="{panel.thread_color(stitch.side)}">{stitch.side.name}</text>
+        <text x="82">{pass.from.name()} → {pass.to.name()}</text>
+      </g>\n
+      """)
+  }
+
+  page(made, "{title}: the key", labels, Footer { lines, height: rows * line_height })
 }
 
 // What goes under the cloth. Its first baseline is at the origin.

@@ -18,3 +18,15 @@ test "a back stitch near the front's left edge is drawn near the right" {
 test "a title can't add markup" {
   expect puzzle_sheet(running_stitch(), "<Pins & needles>").contains("&lt;Pins &amp; needles&gt;")
 }
+
+test "the key numbers every stitch, and lists them in order" {
+  made = running_stitch()
+  svg = key_sheet(made, "Dashes")
+  expect svg.count(`class="number"`) == 3
+  steps = svg.split_text(`class="step"`).list()
+  expect steps.size == 4
+  for at, side in ["front", "back", "front"] {
+    expect steps[at + 1].contains(">{at + 1}<") and steps[at + 1].contains(">{side}<")
+    expect steps[at + 1].contains("{made.key[at].from.name()} → {made.key[at].to.name()}")
+  }
+}
