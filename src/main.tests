@@ -1,0 +1,44 @@
+// These tests run the real main on a simulated machine.
+import server/scenarios { CommandResult, read_file, run_command }
+
+const dashes = "o-o o-o o-o\n"
+
+fn with_tool(scene: fn()) {
+  scenarios.run(main, autostart: false, files: [("dashes.txt", dashes)], scene)
+}
+
+test "it saves a puzzle and its key" with scenarios {
+  with_tool(() => {
+    source = each("dashes.txt", "-")
+    expect run_command("{source} sheets --title Dashes --seed 7", input: dashes)
+      == CommandResult { stdout: "Saved puzzle.svg and key.svg: 5 stitches, 1 numbered.\n" }
+    made = puzzle.make(chart.parse(dashes), 7)
+    expect read_file("sheets/puzzle.svg") == sheet.puzzle_sheet(made, "Dashes")
+    expect read_file("sheets/key.svg") == sheet.key_sheet(made, "Dashes")
+  })
+}
+
+test "a mistake in the chart is reported, and the last sheets are kept" with scenarios {
+  with_tool(() => {
+    expect run_command("dashes.txt sheets").exit_code == 0
+    before = (read_file("sheets/puzzle.svg"), read_file("sheets/key.svg"))
+    expect run_command("- sheets", input: "o-o-") == CommandResult {
+      exit_code: 1,
+      stderr: "one-thread: line 1, character 4: this stroke doesn't run straight from one hole to another\n",
+    }
+
+    expect (read_file("sheets/puzzle.svg"), read_file("sheets/key.svg")) == before
+  })
+}
+
+test "a file that can't be read or saved has its own exit code" with scenarios {
+  with_tool(() => {
+    expect run_command("lost.txt sheets") == CommandResult {
+      exit_code: 2,
+      stderr: "one-thread: \"lost.txt\": no such file or folder\n",
+    }
+
+    expect run_command("dashes.txt dashes.txt").exit_code == 3
+    expect read_file("dashes.txt") == dashes
+  })
+}
