@@ -13,11 +13,9 @@ pub fn seen_at(hole: Hole, side: Side, corner: Hole) -> Point {
 
 pub data Thread { stitch: Stitch, curve: Curve, label: Point }
 
-pub const label_radius = 0.135
-
 // Lays out one side's stitches. They're sorted first, so that nothing in the result depends on the
 // order in which they're sewn.
-pub fn threads(stitches: [Stitch], side: Side, corner: Hole) -> List<Thread> {
+pub fn threads(stitches: [Stitch], side: Side, corner: Hole, label_radius: F64) -> List<Thread> {
   holes = stitches
     .flat_map(stitch => [stitch.first, stitch.last])
     .map(hole => seen_at(hole, side, corner))
@@ -31,10 +29,25 @@ pub fn threads(stitches: [Stitch], side: Side, corner: Hole) -> List<Thread> {
 
   // Later rounds let a label use the room that another has left.
   for _ in 0..3 {
-    for at in 0..laid.size { laid[at].label = clear_spot(laid[at], laid, holes) }
+    for at in 0..laid.size {
+      laid[at].label = clear_spot(laid[at], laid, holes, label_radius)
+    }
   }
 
   laid
+}
+
+// Whether each label keeps off every thread and label but its own.
+pub fn is_legible(laid: [Thread], label_radius: F64) -> Bool {
+  for thread in laid {
+    for other in laid {
+      if other.stitch == thread.stitch { continue }
+      if other.curve.distance(thread.label) < 1.35 * label_radius { return false }
+      if other.label.distance(thread.label) < 2.3 * label_radius { return false }
+    }
+  }
+
+  true
 }
 
 const bows = [0.0, 0.15, -0.15, 0.32, -0.32, 0.45, -0.45]
@@ -58,7 +71,7 @@ const label_shares = List
 
 // The spot nearest the thread's middle that's well clear of holes, other threads and their labels,
 // or else the clearest that there is.
-fn clear_spot(thread: Thread, all: [Thread], holes: [Point]) -> Point {
+fn clear_spot(thread: Thread, all: [Thread], holes: [Point], label_radius: F64) -> Point {
   others = all.filter(other => other.stitch != thread.stitch)
   spots = label_shares.map(share => thread.curve.at(share))
   spots.max_by(spot => {

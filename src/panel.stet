@@ -1,17 +1,46 @@
-// Draws one side of the cloth, as SVG.
+// Draws either side of the cloth, as SVG.
 import arrays
 import markup
 import ./cloth { Hole, Side, Stitch, column_letter }
 import ./geometry { Curve }
-import ./layout { Thread, label_radius, seen_at }
+import ./layout { Thread, seen_at }
 
 // Lengths are in the picture's pixels.
-const hole_gap = 88
 const hem = 56  // From the outer holes to the cloth's edge.
 const caption_height = 36
+const label_radius = 12
+const min_hole_gap = 88
+const max_hole_gap = 320
+const usual_grid_size = 528
 
-pub fn width(corner: Hole) -> Int { Int(corner.column) * hole_gap + 2 * hem }
-pub fn height(corner: Hole) -> Int { caption_height + Int(corner.row) * hole_gap + 2 * hem }
+// What the two sides share, so that they're drawn to one scale.
+pub type Panel { corner: Hole, stitches: List<Stitch>, hole_gap: Int }
+
+// A small grid is spread out to fill the page, and a crowded one until every stitch has room for a
+// number.
+pub fn Panel.new(corner: Hole, stitches: [Stitch]) -> Panel {
+  filling_gap = usual_grid_size / Int(max(corner.row, corner.column))
+  var panel = Panel { corner, stitches, hole_gap: filling_gap.clamp(min_hole_gap, max_hole_gap) }
+  while panel.hole_gap < max_hole_gap and not panel.is_legible() {
+    panel.hole_gap = min(panel.hole_gap * 9 / 8, max_hole_gap)
+  }
+
+  panel
+}
+
+pub fn Panel.width(self) -> Int { Int(@corner.column) * @hole_gap + 2 * hem }
+pub fn Panel.height(self) -> Int { caption_height + Int(@corner.row) * @hole_gap + 2 * hem }
+
+fn Panel.pixels(self, gaps: F64) -> Text { (gaps * F64(@hole_gap)).to_fixed(1) }
+fn Panel.gaps(self, pixels: Int) -> F64 { F64(pixels) / F64(@hole_gap) }
+
+fn Panel.threads(self, side: Side) -> List<Thread> {
+  layout.threads(@stitches, side, @corner, @gaps(label_radius))
+}
+
+fn Panel.is_legible(self) -> Bool {
+  Side.all.all(side => layout.is_legible(@threads(side), @gaps(label_radius)))
+}
 
 pub table thread_color(side: Side) -> Str {
   :front => "#b5283c"
@@ -28,46 +57,44 @@ table cloth_color(side: Side) -> Str {
   :back  => "#f1ede3"
 }
 
-fn pixels(gaps: F64) -> Text { (gaps * F64(hole_gap)).to_fixed(1) }
-
 // A number to print on a stitch. In the key, it also points to the hole where the stitch ends.
 pub data Label { number: Int, toward: Hole? = none }
 
 // The panel's top left corner is at the origin.
-pub fn draw(side: Side, corner: Hole, stitches: [Stitch], labels: Map<Stitch, Label>) -> Html {
-  threads = layout.threads(stitches, side, corner)
-  strands = threads.map(thread => strand(thread.curve, thread_color(side)))
+pub fn Panel.draw(self, side: Side, labels: Map<Stitch, Label>) -> Html {
+  threads = @threads(side)
+  strands = threads.map(thread => @strand(thread.curve, thread_color(side)))
   badges =
-    threads.filter_map(thread => labels.get(thread.stitch).map(label => badge(thread, label)))
+    threads.filter_map(thread => labels.get(thread.stitch).map(label => @badge(thread, label)))
   """
     <text y="22" font-size="22" font-style="italic" fill="{thread_color(side)}">{caption(side)}</text>
-    <rect y="{caption_height}" width="{width(corner)}" height="{height(corner) - caption_height}"
+    <rect y="{caption_height}" width="{@width()}" height="{@height() - caption_height}"
       rx="10" fill="{cloth_color(side)}" stroke="#cdbf9f" stroke-width="1.5"/>
     <g class="{side.name}" transform="translate({hem} {caption_height + hem})"
       font-family="Helvetica, Arial, sans-serif" font-size="14" text-anchor="middle">
-    {coordinates(side, corner)}{grid(corner)}{strands}{holes(side, corner, stitches)}{badges}</g>
+    {@coordinates(side)}{@grid()}{strands}{@holes(side)}{badges}</g>
     """
 }
 
-fn coordinates(side: Side, corner: Hole) -> Html {
+fn Panel.coordinates(self, side: Side) -> Html {
   var names = List<Html>()
-  for column in 0..=corner.column {
-    x = pixels(seen_at(Hole { row: 0, column }, side, corner).x)
+  for column in 0..=@corner.column {
+    x = @pixels(seen_at(Hole { row: 0, column }, side, @corner).x)
     names.push("<text class='column' x='{x}' y='-32'>{column_letter(column)}</text>\n")
   }
 
-  for row in 0..=Int(corner.row) {
-    names.push("<text class='row' x='-38' y='{row * hole_gap}' dy='5'>{row + 1}</text>\n")
+  for row in 0..=Int(@corner.row) {
+    names.push("<text class='row' x='-38' y='{row * @hole_gap}' dy='5'>{row + 1}</text>\n")
   }
 
-  "<g fill='#857759'>\n{names}</g>\n"
+  "<g fill='#6b5d40' font-size='16'>\n{names}</g>\n"
 }
 
-fn grid(corner: Hole) -> Html {
+fn Panel.grid(self) -> Html {
   var dots = List<Html>()
-  for row in 0..=Int(corner.row) {
-    for column in 0..=Int(corner.column) {
-      dots.push("<circle cx='{column * hole_gap}' cy='{row * hole_gap}' r='2.5'/>\n")
+  for row in 0..=Int(@corner.row) {
+    for column in 0..=Int(@corner.column) {
+      dots.push("<circle cx='{column * @hole_gap}' cy='{row * @hole_gap}' r='2.5'/>\n")
     }
   }
 
@@ -76,20 +103,20 @@ fn grid(corner: Hole) -> Html {
 
 // The holes that are in use go over the threads, so that two stitches in a line don't look like
 // one.
-fn holes(side: Side, corner: Hole, stitches: [Stitch]) -> Html {
+fn Panel.holes(self, side: Side) -> Html {
   var dots = List<Html>()
-  for hole in Set.of(stitches.flat_map(stitch => [stitch.first, stitch.last]).sorted()) {
-    at = seen_at(hole, side, corner)
-    dots.push("<circle cx='{pixels(at.x)}' cy='{pixels(at.y)}' r='6.5'/>\n")
+  for hole in Set.of(@stitches.flat_map(stitch => [stitch.first, stitch.last]).sorted()) {
+    at = seen_at(hole, side, @corner)
+    dots.push("<circle cx='{@pixels(at.x)}' cy='{@pixels(at.y)}' r='6.5'/>\n")
   }
 
   "<g stroke='#fff' stroke-width='2.5'>\n{dots}</g>\n"
 }
 
 // The pale dashes suggest the thread's twist.
-fn strand(curve: Curve, color: Str) -> Html {
+fn Panel.strand(self, curve: Curve, color: Str) -> Html {
   [start, control, end] =
-    arrays.map([curve.start, curve.control(), curve.end], at => "{pixels(at.x)} {pixels(at.y)}")
+    arrays.map([curve.start, curve.control(), curve.end], at => "{@pixels(at.x)} {@pixels(at.y)}")
   line = "M {start} Q {control} {end}"
   """
     <g class="stitch" fill="none" stroke-linecap="round">
@@ -100,12 +127,12 @@ fn strand(curve: Curve, color: Str) -> Html {
     """
 }
 
-fn badge(thread: Thread, label: Label) -> Html {
+fn Panel.badge(self, thread: Thread, label: Label) -> Html {
   color = thread_color(thread.stitch.side)
   arrow: Html = if label.toward is some(hole) { arrowhead(thread, hole, color) } else { "" }
   """
-    <g class="number" transform="translate({pixels(thread.label.x)} {pixels(thread.label.y)})">
-      {arrow}<circle r="{pixels(label_radius)}" fill="#fff" stroke="{color}" stroke-width="2"/>
+    <g class="number" transform="translate({@pixels(thread.label.x)} {@pixels(thread.label.y)})">
+      {arrow}<circle r="{label_radius}" fill="#fff" stroke="{color}" stroke-width="2"/>
       <text y="5" font-weight="bold">{label.number}</text>
     </g>\n
     """

@@ -1,12 +1,21 @@
+import ./chart
 import ./puzzle
 import ./samples
 
 test "not even the SVG's source gives the order away" {
   for design in samples.all() {
     stitches = puzzle.make(design, 1).stitches
+    (forward, backward) =
+      (Panel(design.corner, stitches), Panel(design.corner, stitches.reversed()))
     for side in Side.all {
-      expect draw(side, design.corner, stitches, Map())
-        == draw(side, design.corner, stitches.reversed(), Map())
+      expect forward.draw(side, Map()) == backward.draw(side, Map())
     }
   }
+}
+
+test "a crowded design is spread out until its numbers can be read" {
+  design = chart.parse("o-o-o . . . .\n" + "|X|X|\no-o-o\n".repeat(2))
+  panel = Panel(design.corner, puzzle.make(design, 1).stitches)
+  expect panel.is_legible()
+  expect not Panel { ..panel, hole_gap: min_hole_gap }.is_legible()
 }

@@ -1,7 +1,7 @@
 // Puts the two sides of the cloth on a page, as an SVG file.
 import markup
 import ./cloth { Stitch }
-import ./panel { Label }
+import ./panel { Label, Panel }
 import ./puzzle { Puzzle }
 
 // Lengths are in the picture's pixels.
@@ -23,11 +23,15 @@ pub fn puzzle_sheet(made: Puzzle, title: Str) -> Text {
   ]
   var lines = List<Html>()
   for at, rule in rules { lines.push("<text y='{at * line_height}'>{rule}</text>\n") }
-  page(made, title, labels, Footer { lines, height: rules.size * line_height })
+  page(Panel(made.corner, made.stitches), title, labels, Footer {
+    lines,
+    height: rules.size * line_height,
+  })
 }
 
 pub fn key_sheet(made: Puzzle, title: Str) -> Text {
-  rows = made.key.size.ceil_div(content_width(made) / list_column_width)
+  sides = Panel(made.corner, made.stitches)
+  rows = made.key.size.ceil_div(content_width(sides) / list_column_width)
   var labels = Map<Stitch, Label>(), lines = List<Html>()
   for step, pass in made.key {
     (stitch, number) = (made.stitches[pass.stitch], step + 1)
@@ -42,30 +46,28 @@ pub fn key_sheet(made: Puzzle, title: Str) -> Text {
       """)
   }
 
-  page(made, "{title}: the key", labels, Footer { lines, height: rows * line_height })
+  page(sides, "{title}: the key", labels, Footer { lines, height: rows * line_height })
 }
 
 // What goes under the cloth. Its first baseline is at the origin.
 data Footer { lines: List<Html>, height: Int }
 
 // Where the back goes, from the front. They're side by side unless the design is a long border.
-fn back_offset(made: Puzzle) -> (Int, Int) {
-  (width, height) = (panel.width(made.corner), panel.height(made.corner))
+fn back_offset(sides: Panel) -> (Int, Int) {
+  (width, height) = (sides.width(), sides.height())
   if width > 2 * height { (0, height + panel_gap) } else { (width + panel_gap, 0) }
 }
 
-fn content_width(made: Puzzle) -> Int {
-  max(back_offset(made).0 + panel.width(made.corner), min_text_width)
-}
+fn content_width(sides: Panel) -> Int { max(back_offset(sides).0 + sides.width(), min_text_width) }
 
-fn page(made: Puzzle, title: Str, labels: Map<Stitch, Label>, footer: Footer) -> Text {
-  (back_x, back_y) = back_offset(made)
-  footer_y = heading_height + back_y + panel.height(made.corner) + margin
-  (width, height) = (content_width(made) + 2 * margin, footer_y + footer.height + margin / 2)
+fn page(sides: Panel, title: Str, labels: Map<Stitch, Label>, footer: Footer) -> Text {
+  (back_x, back_y) = back_offset(sides)
+  footer_y = heading_height + back_y + sides.height() + margin
+  (width, height) = (content_width(sides) + 2 * margin, footer_y + footer.height + margin / 2)
 
   // A long title is set smaller, to stay on the page. A letter is about two thirds of its size
   // wide.
-  title_size = min(36, 3 * content_width(made) / (2 * title.char_count() + 1))
+  title_size = min(36, 3 * content_width(sides) / (2 * title.char_count() + 1))
   svg: Html = """
     <svg xmlns="http://www.w3.org/2000/svg" viewBox="0 0 {width} {height}"
       font-family="Georgia, 'Times New Roman', serif" font-size="18" fill="#33291f">
@@ -73,10 +75,10 @@ fn page(made: Puzzle, title: Str, labels: Map<Stitch, Label>, footer: Footer) ->
     <rect width="{width}" height="{height}" fill="#fff"/>
     <text x="{margin}" y="68" font-size="{title_size}">{title}</text>
     <g transform="translate({margin} {heading_height})">
-    {panel.draw(:front, made.corner, made.stitches, labels)}
+    {sides.draw(:front, labels)}
     </g>
     <g transform="translate({margin + back_x} {heading_height + back_y})">
-    {panel.draw(:back, made.corner, made.stitches, labels)}
+    {sides.draw(:back, labels)}
     </g>
     <g class="footer" transform="translate({margin} {footer_y})">
     {footer.lines}</g>

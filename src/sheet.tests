@@ -1,6 +1,6 @@
 import ./chart
 
-fn running_stitch() -> Puzzle { puzzle.make(chart.parse("o-o o-o . ."), 1) }
+fn running_stitch() -> Puzzle { puzzle.make(chart.parse("o-o o-o . . ."), 1) }
 
 test "the puzzle shows every stitch, and only the hints' numbers" {
   svg = puzzle_sheet(running_stitch(), "Dashes")
@@ -12,7 +12,7 @@ test "a back stitch near the front's left edge is drawn near the right" {
   (front, some(back)) =
     puzzle_sheet(running_stitch(), "").cut_text(`class="back"`) else panic("no back")
   expect front.contains("M 0.0 0.0 Q 44.0 0.0 88.0 0.0")
-  expect back.contains("M 352.0 0.0 Q 308.0 0.0 264.0 0.0")
+  expect back.contains("M 440.0 0.0 Q 396.0 0.0 352.0 0.0")
 }
 
 test "a title can't add markup" {
