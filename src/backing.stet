@@ -3,10 +3,10 @@
 // A path is the list of holes that the needle goes through. Holes 0 and 1 are the ends of the first
 // front stitch, 1 and 2 are the ends of the first back stitch, and so on.
 import random
-import ./cloth { Design, Hole, Stitch }
+import ./cloth { Design, Hole, Stitch, max_holes_across }
 import ./geometry { Point, hole_clearance }
 
-// Returns a path that sews the design, with a back that's short and easy to read.
+// Returns a path that sews the design, with a back that's short, easy to read and needs few hints.
 pub fn plan(design: Design, seed: Int) -> List<Hole> {
   var path = first_path(design), rng = random.new(seed)
   tidy(edit path, back_costs(design), edit rng)
@@ -66,17 +66,25 @@ const last_temperature = 0.1
 fn tidy(edit path: List<Hole>, costs: Map<(Hole, Hole), F64>, edit rng: random.Rng) {
   front_count = path.size / 2
   tries = tries_per_pair * front_count * front_count
+  var loops = cost_of_loops(path)
   for done in 0..tries {
     (one, other) = (rng.below(front_count), rng.below(front_count))
     (start, end) = (2 * min(one, other), 2 * max(one, other) + 2)
     temperature =
       first_temperature * (last_temperature / first_temperature).pow(F64(done) / F64(tries))
 
-    before = cost_of_joins(path, start, end, costs) else panic("the path can always be sewn")
+    joins = cost_of_joins(path, start, end, costs) else panic("the path can always be sewn")
     path[start..end].reverse()
-    is_kept = cost_of_joins(path, start, end, costs) is some(after)
-      and rng.float() < ((before - after) / temperature).exp()
-    if not is_kept { path[start..end].reverse() }
+    if cost_of_joins(path, start, end, costs) is some(new_joins) {
+      new_loops = cost_of_loops(path)
+      saving = joins + loops - new_joins - new_loops
+      if rng.float() < (saving / temperature).exp() {
+        loops = new_loops
+        continue
+      }
+    }
+
+    path[start..end].reverse()
   }
 }
 
@@ -92,6 +100,27 @@ fn cost_of_joins(path: [Hole], start: Int, end: Int, costs: Map<(Hole, Hole), F6
       ends = (path[other - 1], path[other])
       if other != join and (ends == (from, to) or ends == (to, from)) { return none }
     }
+  }
+
+  total
+}
+
+// Where the needle comes back to a hole, it has sewn a loop. One with an odd number of stitches can
+// always be sewn backward, and an even one can often be sewn at another time. A short loop takes a
+// hint of its own to rule that out, while many long ones can share a hint.
+const odd_loop_penalty = 30.0
+const even_loop_penalty = 10.0
+
+fn cost_of_loops(path: [Hole]) -> F64 {
+  // When the needle last came up through each hole, and when it last went down.
+  var visits: [[[u8?; 2]; max_holes_across]; max_holes_across] =
+    [[[none; 2]; max_holes_across]; max_holes_across]
+  var total = 0.0
+  for at, hole in path {
+    edit last = visits[hole.row][hole.column]
+    if last[at % 2] is some(earlier) { total += even_loop_penalty / F64(at - earlier) }
+    if last[1 - at % 2] is some(earlier) { total += odd_loop_penalty / F64(at - earlier) }
+    last[at % 2] = u8(at)
   }
 
   total

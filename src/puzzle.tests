@@ -2,6 +2,8 @@ import ./chart
 import ./model
 import ./samples
 
+const heart_chart: [u8] = embed "../designs/heart.txt"
+
 fn expect_fair(puzzle: Puzzle) {
   expect model.orders(puzzle.stitches, puzzle.hints) == [puzzle.key.map(pass => Int(pass.stitch))]
   for hint in puzzle.hints {
@@ -32,4 +34,9 @@ test "the planner's check refuses a stitch that's missing, added or doubled" {
   expect not completes(design, design.stitches[..1])
   expect not completes(design, chart.parse("o-o-o-o").stitches)
   expect not completes(design, design.stitches + design.stitches)
+}
+
+test "the heart needs only a few numbers" {
+  heart = chart.parse(heart_chart.utf8_lossy())
+  expect make(heart, each(1..=5)).hints.size <= 3
 }
