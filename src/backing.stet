@@ -7,9 +7,10 @@ import ./cloth { Design, Hole, Stitch, max_holes_across }
 import ./geometry { Point, hole_clearance }
 
 // Returns a path that sews the design, with a back that's short, easy to read and needs few hints.
-pub fn plan(design: Design, seed: Int) -> List<Hole> {
-  var path = first_path(design), rng = random.new(seed)
-  tidy(edit path, back_costs(design), edit rng)
+// Each later draft cares half as much about hints, which tends to make an easier puzzle.
+pub fn plan(design: Design, seed: Int, draft: Size = 0) -> List<Hole> {
+  var path = first_path(design), rng = random.stream(seed, draft)
+  tidy(edit path, back_costs(design), 0.5.pow(F64(draft)), edit rng)
   path
 }
 
@@ -63,7 +64,12 @@ const first_temperature = 3.0
 const last_temperature = 0.1
 
 // Simulated annealing, whose one move is to sew a run of front stitches backward.
-fn tidy(edit path: List<Hole>, costs: Map<(Hole, Hole), F64>, edit rng: random.Rng) {
+fn tidy(
+  edit path: List<Hole>,
+  costs: Map<(Hole, Hole), F64>,
+  loop_weight: F64,
+  edit rng: random.Rng,
+) {
   front_count = path.size / 2
   tries = tries_per_pair * front_count * front_count
   var loops = cost_of_loops(path)
@@ -77,7 +83,7 @@ fn tidy(edit path: List<Hole>, costs: Map<(Hole, Hole), F64>, edit rng: random.R
     path[start..end].reverse()
     if cost_of_joins(path, start, end, costs) is some(new_joins) {
       new_loops = cost_of_loops(path)
-      saving = joins + loops - new_joins - new_loops
+      saving = joins - new_joins + loop_weight * (loops - new_loops)
       if rng.float() < (saving / temperature).exp() {
         loops = new_loops
         continue

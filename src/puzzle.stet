@@ -2,7 +2,7 @@
 import ./backing
 import ./cloth { Design, Hole, Stitch }
 import ./route { Hint, Pass }
-import ./search { find_rival }
+import ./search { Budget, OutOfGuesses, find_rival }
 
 pub type Puzzle {
   pub readonly corner: Hole,  // The bottom right hole of the grid.
@@ -11,11 +11,34 @@ pub type Puzzle {
   pub readonly key: List<Pass>,
 }
 
-pub fn make(design: Design, seed: Int) -> Puzzle {
-  (stitches, key) = route.sew(backing.plan(design, seed))
+// A back that takes the search this many guesses would be too hard for a person, so it's dropped
+// for another. The allowance doubles each time, so that some draft is always kept.
+const first_allowance = 10_000
+
+pub fn make(design: Design, seed: Int, allowance: Size = first_allowance) -> Puzzle {
+  require allowance > 0
+
+  var draft: Size = 0
+  loop {
+    var budget = Budget { guesses: allowance << draft }
+    path = backing.plan(design, seed, draft)
+    return from_path(design, path, edit budget) catch OutOfGuesses {} {
+      draft += 1
+      continue
+    }
+  }
+}
+
+fn from_path(design: Design, path: [Hole], edit budget: Budget) -> Puzzle {
+  (stitches, key) = route.sew(path)
   if not completes(design, stitches) { panic("the planned path doesn't sew the design") }
-  hints = without_spares(stitches, enough_hints(stitches, key), key)
-  Puzzle { corner: design.corner, stitches, hints, key }
+  enough = enough_hints(stitches, key, edit budget)
+  Puzzle {
+    corner: design.corner,
+    stitches,
+    hints: without_spares(stitches, enough, key, edit budget),
+    key,
+  }
 }
 
 // Whether the front of these stitches is the design, and none of them lies on top of another.
@@ -28,12 +51,19 @@ fn completes(design: Design, stitches: [Stitch]) -> Bool {
   design.stitches.all(stitch => stitches.has(stitch))
 }
 
-// Choosing the hints afresh after each new rival takes fewer than adding one for each.
-fn enough_hints(stitches: [Stitch], key: [Pass]) -> List<Hint> {
+// Choosing the hints afresh after each new rival takes fewer than adding one for each. But in a
+// dense design it could go on for thousands of rivals, so it stops after this many.
+const max_fresh_choices = 80
+
+fn enough_hints(stitches: [Stitch], key: [Pass], edit budget: Budget) -> List<Hint> {
   var hints = List<Hint>(), rivals = List<List<Pass>>()
-  while find_rival(stitches, hints, key) is some(rival) {
-    rivals.push(rival)
-    hints = hints_against(rivals, key)
+  while find_rival(stitches, hints, key, edit budget) is some(rival) {
+    if rivals.size < max_fresh_choices {
+      rivals.push(rival)
+      hints = hints_against(rivals, key)
+    } else {
+      hints += hints_against([rival], key)
+    }
   }
 
   hints
@@ -54,11 +84,16 @@ fn hints_against(take rivals: List<List<Pass>>, key: [Pass]) -> List<Hint> {
 }
 
 // Drops each hint that the others have made needless.
-fn without_spares(stitches: [Stitch], hints: [Hint], key: [Pass]) -> List<Hint> {
+fn without_spares(
+  stitches: [Stitch],
+  hints: [Hint],
+  key: [Pass],
+  edit budget: Budget,
+) -> List<Hint> {
   var kept = copy hints
   for hint in hints {
     others = kept.filter(other => other != hint)
-    if find_rival(stitches, others, key) is none { kept = others }
+    if find_rival(stitches, others, key, edit budget) is none { kept = others }
   }
 
   kept

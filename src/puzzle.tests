@@ -40,3 +40,10 @@ test "the heart needs only a few numbers" {
   heart = chart.parse(heart_chart.utf8_lossy())
   expect make(heart, each(1..=5)).hints.size <= 3
 }
+
+test "a back that's too hard is dropped for another" {
+  heart = chart.parse(heart_chart.utf8_lossy())
+  easier = make(heart, 1, allowance: 1)
+  expect easier.stitches != make(heart, 1).stitches
+  expect_fair(easier)
+}

@@ -8,10 +8,20 @@ import ./route { Hint, Pass, StitchId, follows_rules, max_stitches, side_at }
 // The passes that are still possible at each step.
 type Choices = List<List<Pass>>
 
-pub fn find_rival(stitches: [Stitch], hints: [Hint], key: [Pass]) -> List<Pass>? {
+// How many more guesses may be made.
+pub data Budget { guesses: Size }
+pub type OutOfGuesses {}
+
+// Returns none only if there's no rival. If the budget runs out before that's known, it fails.
+pub fn find_rival(
+  stitches: [Stitch],
+  hints: [Hint],
+  key: [Pass],
+  edit budget: Budget,
+) -> List<Pass>? {
   var choices = Choices()
   for step in 0..stitches.size { choices.push(passes_at(step, stitches, hints)) }
-  explore(choices, stitches, key)
+  explore(choices, stitches, key, edit budget)
 }
 
 fn passes_at(step: Size, stitches: [Stitch], hints: [Hint]) -> List<Pass> {
@@ -26,7 +36,12 @@ fn passes_at(step: Size, stitches: [Stitch], hints: [Hint]) -> List<Pass> {
   passes
 }
 
-fn explore(take choices: Choices, stitches: [Stitch], key: [Pass]) -> List<Pass>? {
+fn explore(
+  take choices: Choices,
+  stitches: [Stitch],
+  key: [Pass],
+  edit budget: Budget,
+) -> List<Pass>? {
   if not narrow(edit choices) { return none }
   step = step_to_guess(choices) else {
     only = choices.map(passes => passes[0])
@@ -35,9 +50,11 @@ fn explore(take choices: Choices, stitches: [Stitch], key: [Pass]) -> List<Pass>
 
   // Most rivals differ from the key in just one stretch, so its pass is the best first guess.
   for guess in choices[step].sorted_by(pass => pass != key[step]) {
+    if budget.guesses == 0 { fail OutOfGuesses {} }
+    budget.guesses -= 1
     var guessed = choices
     guessed[step] = [guess]
-    if explore(guessed, stitches, key) is some(rival) { return rival }
+    if explore(guessed, stitches, key, edit budget) is some(rival) { return rival }
   }
 
   none
