@@ -1,7 +1,7 @@
 // Makes a puzzle: sews a design, and numbers stitches until only that route is left.
 import ./backing
 import ./cloth { Design, Hole, Stitch }
-import ./route { Hint, Pass }
+import ./route { Hint, Pass, fits, follows_rules, has_rival, is_route }
 import ./search { Budget, OutOfGuesses, find_rival }
 
 pub type Puzzle {
@@ -10,6 +10,20 @@ pub type Puzzle {
   pub readonly hints: List<Hint>,
   pub readonly key: List<Pass>,
 }
+  claim is_route(@stitches, @key) and fits(@key, @hints)
+  claim not has_rival(@stitches, @hints, @key)
+  claim every hint in @hints { has_rival(@stitches, without(@hints, hint), @key) }
+
+pub spec fn without(hints: [Hint], hint: Hint) -> [Hint] { hints.filter(other => other != hint) }
+
+// The front of these stitches is the design, and none of them lies on top of another.
+pub spec fn is_completion(stitches: [Stitch], design: Design) -> Bool {
+  (every stitch in design.stitches { stitches.has(stitch) })
+    and (every stitch in stitches { stitch.side is :back or design.stitches.has(stitch) })
+    and (every at in 0..stitches.size {
+      every earlier in 0..at { stitches[earlier] != stitches[at] }
+    })
+}
 
 // A back that takes the search this many guesses would be too hard for a person, so it's dropped
 // for another. The allowance doubles each time, so that some draft is always kept.
@@ -17,6 +31,7 @@ const first_allowance = 10_000
 
 pub fn make(design: Design, seed: Int, allowance: Size = first_allowance) -> Puzzle {
   require allowance > 0
+  claim is_completion(result.stitches, design)
 
   var draft: Size = 0
   loop {
@@ -30,8 +45,13 @@ pub fn make(design: Design, seed: Int, allowance: Size = first_allowance) -> Puz
 }
 
 fn from_path(design: Design, path: [Hole], edit budget: Budget) -> Puzzle {
+  claim if succeeds { is_completion(result.stitches, design) }
+
   (stitches, key) = route.sew(path)
-  if not completes(design, stitches) { panic("the planned path doesn't sew the design") }
+  if not (completes(design, stitches) and follows_rules(stitches, key)) {
+    panic("the planned path doesn't sew the design")
+  }
+
   enough = enough_hints(stitches, key, edit budget)
   Puzzle {
     corner: design.corner,
@@ -41,8 +61,9 @@ fn from_path(design: Design, path: [Hole], edit budget: Budget) -> Puzzle {
   }
 }
 
-// Whether the front of these stitches is the design, and none of them lies on top of another.
 fn completes(design: Design, stitches: [Stitch]) -> Bool {
+  claim result == is_completion(stitches, design)
+
   for at, stitch in stitches {
     if stitches[..at].has(stitch) { return false }
     if stitch.side is :front and not design.stitches.has(stitch) { return false }
@@ -56,6 +77,9 @@ fn completes(design: Design, stitches: [Stitch]) -> Bool {
 const max_fresh_choices = 80
 
 fn enough_hints(stitches: [Stitch], key: [Pass], edit budget: Budget) -> List<Hint> {
+  proved require key.size == stitches.size
+  claim if succeeds { fits(key, result) and not has_rival(stitches, result, key) }
+
   var hints = List<Hint>(), rivals = List<List<Pass>>()
   while find_rival(stitches, hints, key, edit budget) is some(rival) {
     if rivals.size < max_fresh_choices {
@@ -71,6 +95,8 @@ fn enough_hints(stitches: [Stitch], key: [Pass], edit budget: Budget) -> List<Hi
 
 // While any of the rivals still fits, numbers the stitch that rules out the most.
 fn hints_against(take rivals: List<List<Pass>>, key: [Pass]) -> List<Hint> {
+  claim fits(key, result)
+
   possible = List.filled_by(key.size, step => Hint { stitch: key[step].stitch, step })
   var hints = List<Hint>()
   while not rivals.is_empty() {
@@ -90,11 +116,35 @@ fn without_spares(
   key: [Pass],
   edit budget: Budget,
 ) -> List<Hint> {
+  proved require key.size == stitches.size, fits(key, hints), not has_rival(stitches, hints, key)
+  claim if succeeds { fits(key, result) and not has_rival(stitches, result, key) }
+  claim if succeeds {
+    every hint in result { has_rival(stitches, without(result, hint), key) }
+  }
+
   var kept = copy hints
-  for hint in hints {
+  for tried, hint in hints {
+    invariant fits(key, kept) and not has_rival(stitches, kept, key)
+    invariant every needed in kept {
+      hints[tried..].has(needed) or has_rival(stitches, without(kept, needed), key)
+    }
+
     others = kept.filter(other => other != hint)
+    prove every needed in kept {
+      if has_rival(stitches, without(kept, needed), key) {
+        has_rival(stitches, without(others, needed), key)
+      }
+    } by {
+      fewer_hints_keep_rivals(stitches, without(others, needed), without(kept, needed), key)
+    }
+
     if find_rival(stitches, others, key, edit budget) is none { kept = others }
   }
 
   kept
+}
+
+proof fn fewer_hints_keep_rivals(stitches: [Stitch], fewer: [Hint], hints: [Hint], key: [Pass]) {
+  require every hint in fewer { hints.has(hint) }
+  claim if has_rival(stitches, hints, key) { has_rival(stitches, fewer, key) }
 }

@@ -56,6 +56,14 @@ pub spec fn fits(route: [Pass], hints: [Hint]) -> Bool {
   }
 }
 
+pub spec fn is_rival(other: [Pass], stitches: [Stitch], hints: [Hint], key: [Pass]) -> Bool {
+  is_route(stitches, other) and fits(other, hints) and other != key
+}
+
+pub spec fn has_rival(stitches: [Stitch], hints: [Hint], key: [Pass]) -> Bool {
+  any other: List<Pass> { is_rival(other, stitches, hints, key) }
+}
+
 pub fn follows_rules(stitches: [Stitch], route: [Pass]) -> Bool {
   claim result == is_route(stitches, route)
 
