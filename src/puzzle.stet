@@ -124,7 +124,6 @@ fn without_spares(
 
   var kept = copy hints
   for tried, hint in hints {
-    invariant fits(key, kept) and not has_rival(stitches, kept, key)
     invariant every needed in kept {
       hints[tried..].has(needed) or has_rival(stitches, without(kept, needed), key)
     }

@@ -90,9 +90,6 @@ fn explore(
     budget.guesses -= 1
     var guessed = choices
     guessed[step] = [guess]
-    prove every other: List<Pass> {
-      if allows(choices, other) and other[step] == guess { allows(guessed, other) }
-    }
 
     if explore(guessed, stitches, key, edit budget) is some(rival) { return rival }
   }
@@ -128,8 +125,6 @@ fn narrow(edit choices: Choices) -> Bool {
   claim if not result { is_dead_end(old choices) }
 
   loop {
-    invariant is_narrowing(choices, old choices)
-
     before = choices.sum(passes => passes.size)
     join_up(edit choices)
     reserve_settled_stitches(edit choices)
@@ -142,17 +137,9 @@ fn narrow(edit choices: Choices) -> Bool {
 fn join_up(edit choices: Choices) {
   claim is_narrowing(choices, old choices)
 
-  for step in 1..choices.size {
-    invariant is_narrowing(choices, old choices)
+  for step in 1..choices.size { keep_continuing(edit choices[step], choices[step - 1]) }
 
-    keep_continuing(edit choices[step], choices[step - 1])
-  }
-
-  for step in reverse 1..choices.size {
-    invariant is_narrowing(choices, old choices)
-
-    keep_leading_to(edit choices[step - 1], choices[step])
-  }
+  for step in reverse 1..choices.size { keep_leading_to(edit choices[step - 1], choices[step]) }
 }
 
 // A pass has to start where one of the step before can end.
@@ -238,8 +225,6 @@ fn place_lone_stitches(edit choices: Choices) -> Bool {
 
   steps = steps_of_stitches(choices)
   for stitch in 0..choices.size {
-    invariant is_narrowing(choices, old choices)
-
     match steps[stitch] {
       :nowhere => {
         proof missing_stitch_is_dead_end(old choices, stitch)
