@@ -75,7 +75,7 @@ fn clear_spot(thread: Thread, all: [Thread], holes: [Point], label_radius: F64) 
   others = all.filter(other => other.stitch != thread.stitch)
   spots = label_shares.map(share => thread.curve.at(share))
   spots.max_by(spot => {
-    var room = 1.7 * label_radius
+    var room = 2.4 * label_radius
     for hole in holes { room = min(room, spot.distance(hole) - label_radius / 2.0) }
     for other in others {
       room = min(room, other.curve.distance(spot))

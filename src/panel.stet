@@ -1,12 +1,11 @@
 // Draws either side of the cloth, as SVG.
-import arrays
 import markup
 import ./cloth { Hole, Side, Stitch, column_letter }
-import ./geometry { Curve }
+import ./geometry { Curve, Point }
 import ./layout { Thread, seen_at }
 
 // Lengths are in the picture's pixels.
-const hem = 56  // From the outer holes to the cloth's edge.
+const min_hem = 56
 const caption_height = 36
 const label_radius = 12
 const min_hole_gap = 88
@@ -14,7 +13,12 @@ const max_hole_gap = 320
 const usual_grid_size = 528
 
 // What the two sides share, so that they're drawn to one scale.
-pub type Panel { corner: Hole, stitches: List<Stitch>, hole_gap: Int }
+pub type Panel {
+  corner: Hole,
+  stitches: List<Stitch>,
+  hole_gap: Int,
+  hem: Int = min_hem,  // From the outer holes to the cloth's edge.
+}
 
 // A small grid is spread out to fill the page, and a crowded one until every stitch has room for a
 // number.
@@ -25,13 +29,21 @@ pub fn Panel.new(corner: Hole, stitches: [Stitch]) -> Panel {
     panel.hole_gap = min(panel.hole_gap * 9 / 8, max_hole_gap)
   }
 
+  // A bowed thread may swing out past the outer holes.
+  for thread in panel.threads(:back) {
+    swing =
+      (thread.curve.bow.abs() * F64(panel.hole_gap)).ceil().to_int() else panic("bows are small")
+    panel.hem = max(panel.hem, min_hem + swing)
+  }
+
   panel
 }
 
-pub fn Panel.width(self) -> Int { Int(@corner.column) * @hole_gap + 2 * hem }
-pub fn Panel.height(self) -> Int { caption_height + Int(@corner.row) * @hole_gap + 2 * hem }
+pub fn Panel.width(self) -> Int { Int(@corner.column) * @hole_gap + 2 * @hem }
+pub fn Panel.height(self) -> Int { caption_height + Int(@corner.row) * @hole_gap + 2 * @hem }
 
 fn Panel.pixels(self, gaps: F64) -> Text { (gaps * F64(@hole_gap)).to_fixed(1) }
+fn Panel.pair(self, point: Point) -> Text { "{@pixels(point.x)} {@pixels(point.y)}" }
 fn Panel.gaps(self, pixels: Int) -> F64 { F64(pixels) / F64(@hole_gap) }
 
 fn Panel.threads(self, side: Side) -> List<Thread> {
@@ -70,7 +82,7 @@ pub fn Panel.draw(self, side: Side, labels: Map<Stitch, Label>) -> Html {
     <text y="22" font-size="22" font-style="italic" fill="{thread_color(side)}">{caption(side)}</text>
     <rect y="{caption_height}" width="{@width()}" height="{@height() - caption_height}"
       rx="10" fill="{cloth_color(side)}" stroke="#cdbf9f" stroke-width="1.5"/>
-    <g class="{side.name}" transform="translate({hem} {caption_height + hem})"
+    <g class="{side.name}" transform="translate({@hem} {caption_height + @hem})"
       font-family="Helvetica, Arial, sans-serif" font-size="14" text-anchor="middle">
     {@coordinates(side)}{@grid()}{strands}{@holes(side)}{badges}</g>
     """
@@ -80,11 +92,11 @@ fn Panel.coordinates(self, side: Side) -> Html {
   var names = List<Html>()
   for column in 0..=@corner.column {
     x = @pixels(seen_at(Hole { row: 0, column }, side, @corner).x)
-    names.push("<text class='column' x='{x}' y='-32'>{column_letter(column)}</text>\n")
+    names.push("<text class='column' x='{x}' y='{24 - @hem}'>{column_letter(column)}</text>\n")
   }
 
   for row in 0..=Int(@corner.row) {
-    names.push("<text class='row' x='-38' y='{row * @hole_gap}' dy='5'>{row + 1}</text>\n")
+    names.push("<text class='row' x='{18 - @hem}' y='{row * @hole_gap}' dy='5'>{row + 1}</text>\n")
   }
 
   "<g fill='#6b5d40' font-size='16'>\n{names}</g>\n"
@@ -115,9 +127,7 @@ fn Panel.holes(self, side: Side) -> Html {
 
 // The pale dashes suggest the thread's twist.
 fn Panel.strand(self, curve: Curve, color: Str) -> Html {
-  [start, control, end] =
-    arrays.map([curve.start, curve.control(), curve.end], at => "{@pixels(at.x)} {@pixels(at.y)}")
-  line = "M {start} Q {control} {end}"
+  line = "M {@pair(curve.start)} Q {@pair(curve.control())} {@pair(curve.end)}"
   """
     <g class="stitch" fill="none" stroke-linecap="round">
       <path d="{line}" stroke="#fffdf7" stroke-width="9"/>

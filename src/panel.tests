@@ -19,3 +19,10 @@ test "a crowded design is spread out until its numbers can be read" {
   expect panel.is_legible()
   expect not Panel { ..panel, hole_gap: min_hole_gap }.is_legible()
 }
+
+test "the cloth has room for a bowed thread" {
+  design = chart.parse("o-o-o")
+  over = Stitch.between(:back, Hole { row: 0, column: 0 }, design.corner)
+  panel = Panel(design.corner, design.stitches + [over])
+  expect panel.threads(:back)[0].curve.at(0.5).y.abs() < panel.gaps(panel.hem - 2 * label_radius)
+}
