@@ -1,0 +1,128 @@
+#!/usr/bin/env python3
+"""Runs the built program, and checks its sheets as a stitcher would, from what's drawn on them."""
+import math
+import os
+import subprocess
+import xml.etree.ElementTree as ElementTree
+
+FLAG = r"""
+o-----o .
+|\   /
+| o-o . .
+|    \
+o-----o .
+|
+o . . o-o
+"""[1:]
+SPLIT_LINE = "o-o-o o-o-o o-o-o"  # This can't be sewn without passing over a hole.
+CROSSES = "o o o\n X X\no o o\n X X\no o o"
+LARGEST_LATTICE = "\n| | | | | |\n".join(["o-o-o-o-o-o"] * 6)
+LARGEST_GRID = ("\n" * 10).join(["o-o-o-o-o-o " + ". " * 14 + "o-o-o-o-o-o"] * 6)
+
+
+def with_class(parent, name):
+    return [element for element in parent.iter() if element.get("class") == name]
+
+
+def points_along(path):
+    x0, y0, x1, y1, x2, y2 = (float(word) for word in path.split() if word not in "MQ")
+    shares = [step / 1000 for step in range(1001)]
+    return [
+        tuple((1 - t) ** 2 * a + 2 * t * (1 - t) * b + t * t * c
+              for a, b, c in [(x0, x1, x2), (y0, y1, y2)])
+        for t in shares
+    ]
+
+
+def read_side(sheet, side):
+    """Returns the side's stitches, each with its number or None."""
+    [panel] = with_class(sheet, side)
+    columns = {float(text.get("x")): text.text for text in with_class(panel, "column")}
+    rows = {float(text.get("y")): text.text for text in with_class(panel, "row")}
+    assert [columns[x] for x in sorted(columns)] == sorted(columns.values(), reverse=side == "back")
+    assert [int(rows[y]) for y in sorted(rows)] == list(range(1, len(rows) + 1))
+
+    lines = {}
+    for group in with_class(panel, "stitch"):
+        line = points_along(group[0].get("d"))
+        stitch = (side, frozenset(columns[x] + rows[y] for x, y in [line[0], line[-1]]))
+        assert stitch not in lines, "a stitch hides another"
+        lines[stitch] = line
+
+    holes = {line[end] for line in lines.values() for end in [0, -1]}
+    for line in lines.values():
+        for hole in holes - {line[0], line[-1]}:
+            assert all(math.dist(hole, point) > 12 for point in line), "a stitch runs over a hole"
+
+    numbers = dict.fromkeys(lines)
+    for badge in with_class(panel, "number"):
+        center = [float(word) for word in badge.get("transform")[len("translate("):-1].split()]
+        touched = [
+            stitch for stitch, line in lines.items()
+            if any(math.dist(center, point) < 15 for point in line)
+        ]
+        assert len(touched) == 1 and numbers[touched[0]] is None, "a number's stitch is unclear"
+        numbers[touched[0]] = int(badge[-1].text)
+    return numbers
+
+
+def read_sheet(path):
+    sheet = ElementTree.parse(path).getroot()
+    listed = [" ".join(text.text for text in step) for step in with_class(sheet, "step")]
+    return read_side(sheet, "front") | read_side(sheet, "back"), listed
+
+
+def count_routes(numbers):
+    given = set(numbers.values())
+
+    def go_on(hole, last_side, left):
+        if not left:
+            return 1
+        number = len(numbers) - len(left) + 1
+        return sum(
+            go_on(min(ends - {hole}), side, left - {(side, ends)})
+            for side, ends in left
+            if side != last_side and hole in ends
+            and numbers[side, ends] == (number if number in given else None)
+        )
+
+    holes = {hole for _, ends in numbers for hole in ends}
+    return sum(go_on(hole, None, set(numbers)) for hole in holes)
+
+
+def make_puzzle(chart, seed):
+    """Returns the puzzle's stitches and numbers, once its key has been checked."""
+    command = [os.environ["PROGRAM"], "-", "guild/sheets", "--seed", str(seed)]
+    subprocess.run(command, input=chart, text=True, check=True)
+    puzzle, spoilers = read_sheet("guild/sheets/puzzle.svg")
+    key, listed = read_sheet("guild/sheets/key.svg")
+    assert not spoilers and puzzle.keys() == key.keys()
+    assert all(number in [None, key[stitch]] for stitch, number in puzzle.items())
+    assert sorted(key.values()) == list(range(1, len(listed) + 1))
+
+    hole = listed[0].split()[2]
+    for number, (side, ends) in enumerate(sorted(key, key=key.get), 1):
+        [next_hole] = ends - {hole}
+        assert side == ("front" if number % 2 else "back")
+        assert listed[number - 1] == f"{number} {side} {hole} → {next_hole}"
+        hole = next_hole
+    return puzzle
+
+
+def main():
+    front = {"-".join(sorted(ends)) for side, ends in make_puzzle(FLAG, 1) if side == "front"}
+    assert front == set("A1-D1 A1-A3 A1-B2 C2-D1 B2-C2 C2-D3 A3-D3 A3-A4 D4-E4".split())
+
+    for chart in [FLAG, SPLIT_LINE, CROSSES]:
+        for seed in [1, 2, 3]:
+            puzzle = make_puzzle(chart, seed)
+            assert count_routes(puzzle) == 1
+            for stitch, number in puzzle.items():
+                assert number is None or count_routes(puzzle | {stitch: None}) > 1
+
+    for chart in [LARGEST_LATTICE, LARGEST_GRID]:
+        assert len(make_puzzle(chart, 1)) == 119
+
+
+if __name__ == "__main__":
+    main()
