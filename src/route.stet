@@ -20,11 +20,16 @@ pub fn Pass.runs_along(self, stitch: Stitch) -> Bool {
   (@from == stitch.first and @to == stitch.last) or (@from == stitch.last and @to == stitch.first)
 }
 
+pub spec fn has_same_ends(pass: Pass, stitch: Stitch) -> Bool {
+  ends = (stitch.first, stitch.last)
+  ends == (pass.from, pass.to) or ends == (pass.to, pass.from)
+}
+
 // Each pass follows a stitch, starting on the front and changing sides every time.
 pub spec fn alternates(stitches: [Stitch], route: [Pass]) -> Bool {
   every step, pass in route {
     pass.stitch < stitches.size
-      and pass.runs_along(stitches[pass.stitch])
+      and has_same_ends(pass, stitches[pass.stitch])
       and (stitches[pass.stitch].side is :front) == (step % 2 == 0)
   }
 }
