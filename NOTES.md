@@ -18,3 +18,12 @@
 
 ## Other rules
 - A route sewn backward is another route, so every puzzle has at least one number.
+- Stitch 1 isn't always numbered, since that number is often not needed.
+- A back stitch can have any length and slope, and may lie right behind a front stitch. It only uses
+  holes that the front does.
+- A back stitch that would run over a hole that's in use is drawn curving around it.
+- The back is drawn beside the front, or below it if the cloth is more than twice as wide as tall.
+- A run makes its folder if need be, and replaces any puzzle.svg and key.svg there. If saving fails
+  partway, the folder may be left with a puzzle and no key.
+- The exit code is 1 for a mistake in the chart, 2 for a wrong option or a chart that can't be read,
+  and 3 if the sheets can't be saved.
