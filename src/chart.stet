@@ -5,7 +5,9 @@
 //     o---o
 //
 // Holes are at every other character of every other line, and strokes join them into stitches.
-import ./cloth { Coordinate, Design, Hole, Stitch, max_design_stitches, max_holes_across }
+import ./cloth {
+  Coordinate, Design, Hole, Stitch, are_distinct, max_design_stitches, max_holes_across,
+}
 
 // A character's place in the chart, counted from 0.
 pub data Place { line: Int, offset: Int }
@@ -49,8 +51,20 @@ fn Place.hole(self) -> Hole {
   Hole { row, column }
 }
 
-// Finds a chart's holes and strokes. An X is two strokes in one place.
-fn read_marks(chart: Str) -> (Map<Place, Hole>, Set<(Place, Stroke)>) {
+fn Place.of(hole: Hole) -> Place {
+  Place { line: 2 * Int(hole.row), offset: 2 * Int(hole.column) }
+}
+
+// A chart's holes and strokes. An X is two strokes in one place.
+data Marks { holes: Map<Place, Hole>, strokes: Set<(Place, Stroke)> }
+
+spec fn Marks.are_in_place(self) -> Bool {
+  every place, hole in @holes { place == Place.of(hole) }
+}
+
+fn read_marks(chart: Str) -> Marks {
+  claim if succeeds { result.are_in_place() }
+
   var holes = Map<Place, Hole>(), strokes = Set<(Place, Stroke)>()
   for line, text in chart.trim_prefix("\u{feff}").lines() {
     for offset, mark in text.bytes {
@@ -65,32 +79,87 @@ fn read_marks(chart: Str) -> (Map<Place, Hole>, Set<(Place, Stroke)>) {
     }
   }
 
-  (holes, strokes)
+  Marks { holes, strokes }
 }
 
-pub fn parse(chart: Str) -> Design {
-  (holes, strokes) = read_marks(chart)
-  var stitches = List<Stitch>(), followed = Set<(Place, Stroke)>()
-  var corner = Hole { row: 0, column: 0 }
-  for start, first in holes {
-    corner = Hole { row: max(corner.row, first.row), column: max(corner.column, first.column) }
-    for stroke in Stroke.all {
-      var end = start
-      while strokes.has((end.after(stroke), stroke)) {
-        end = end.after(stroke)
-        followed.add((end, stroke))
-      }
+spec fn leaves_by(stitch: Stitch, stroke: Stroke) -> Bool {
+  (Int(stitch.last.row) - Int(stitch.first.row)).sign() == stroke.down
+    and (Int(stitch.last.column) - Int(stitch.first.column)).sign() == stroke.right
+}
 
-      if end == start { continue }
-      last = holes.get(end.after(stroke)) else fail ChartError.at(end, :loose_stroke)
-      stitches.push(Stitch.between(:front, first, last))
+// Returns the stitch that leaves a hole in this direction, and notes the strokes that it's made of.
+fn Marks.follow(self, first: Hole, stroke: Stroke, edit followed: Set<(Place, Stroke)>) -> Stitch? {
+  proved require @are_in_place()
+  claim if succeeds and result is some(stitch) {
+    stitch.side is :front
+      and stitch.first == first
+      and leaves_by(stitch, stroke)
+      and @holes.has(Place.of(stitch.last))
+  }
+
+  start = Place.of(first)
+  var end = start
+  spec var length = 0
+  while @strokes.has((end.after(stroke), stroke)) {
+    invariant length >= 0
+    invariant end.line == start.line + length * stroke.down
+    invariant end.offset == start.offset + length * stroke.right
+
+    end = end.after(stroke)
+    spec length += 1
+    followed.add((end, stroke))
+  }
+
+  if end == start { return none }
+  last = @holes.get(end.after(stroke)) else fail ChartError.at(end, :loose_stroke)
+  Stitch.between(:front, first, last)
+}
+
+fn Marks.corner(self) -> Hole {
+  claim every _, hole in @holes { hole.row <= result.row and hole.column <= result.column }
+
+  var corner = Hole { row: 0, column: 0 }
+  for _, hole in @holes {
+    corner = Hole { row: max(corner.row, hole.row), column: max(corner.column, hole.column) }
+  }
+
+  corner
+}
+
+fn Marks.stitches(self) -> List<Stitch> {
+  proved require @are_in_place()
+  claim if succeeds { are_distinct(result) }
+  claim if succeeds {
+    every stitch in result {
+      stitch.side is :front
+        and @holes.has(Place.of(stitch.first))
+        and @holes.has(Place.of(stitch.last))
     }
   }
 
-  for (place, stroke) in strokes {
+  var stitches = List<Stitch>(), followed = Set<(Place, Stroke)>()
+  for _, first in @holes {
+    invariant every stitch in stitches { not _rest.has(Place.of(stitch.first)) }
+
+    for tried, stroke in Stroke.all {
+      invariant every stitch in stitches {
+        stitch.first != first or every later in Stroke.all[tried..] { not leaves_by(stitch, later) }
+      }
+
+      if @follow(first, stroke, edit followed) is some(stitch) { stitches.push(stitch) }
+    }
+  }
+
+  for (place, stroke) in @strokes {
     if not followed.has((place, stroke)) { fail ChartError.at(place, :loose_stroke) }
   }
 
+  stitches
+}
+
+pub fn parse(chart: Str) -> Design {
+  marks = read_marks(chart)
+  stitches = marks.stitches()
   if not (2 <= stitches.size <= max_design_stitches) { fail ChartError.stitch_count(stitches.size) }
-  Design { corner, stitches }
+  Design(marks.corner(), stitches)
 }

@@ -32,8 +32,31 @@ pub fn Stitch.between(side: Side, one: Hole, other: Hole) -> Stitch {
 
 pub const max_design_stitches = 60
 
+// Both ends of every stitch are in the grid that has this bottom right hole.
+pub spec fn are_inside(stitches: [Stitch], corner: Hole) -> Bool {
+  every stitch in stitches {
+    max(stitch.first.row, stitch.last.row) <= corner.row
+      and max(stitch.first.column, stitch.last.column) <= corner.column
+  }
+}
+
+pub spec fn are_distinct(stitches: [Stitch]) -> Bool {
+  every at in 0..stitches.size {
+    every earlier in 0..at { stitches[earlier] != stitches[at] }
+  }
+}
+
 // No number could say which way a lone stitch is sewn, so a design has at least two.
-pub data Design {
-  corner: Hole,  // The bottom right hole of the grid.
-  stitches: List<Stitch>,
+pub type Design {
+  pub readonly corner: Hole,  // The bottom right hole of the grid.
+  pub readonly stitches: List<Stitch>,
 } where 2 <= stitches.size <= max_design_stitches
+  claim every stitch in @stitches { stitch.side is :front }
+  claim are_distinct(@stitches) and are_inside(@stitches, @corner)
+
+pub fn Design.new(corner: Hole, take stitches: List<Stitch>) -> Design {
+  proved require every stitch in stitches { stitch.side is :front }
+  proved require are_distinct(stitches), are_inside(stitches, corner)
+
+  Design { corner, stitches }
+}

@@ -1,6 +1,6 @@
 // Makes a puzzle: sews a design, and numbers stitches until only that route is left.
 import ./backing
-import ./cloth { Design, Hole, Stitch }
+import ./cloth { Design, Hole, Stitch, are_distinct }
 import ./route { Hint, Pass, fits, follows_rules, has_rival, is_route }
 import ./search { Budget, OutOfGuesses, find_rival }
 
@@ -20,9 +20,7 @@ pub spec fn without(hints: [Hint], hint: Hint) -> [Hint] { hints.filter(other =>
 pub spec fn is_completion(stitches: [Stitch], design: Design) -> Bool {
   (every stitch in design.stitches { stitches.has(stitch) })
     and (every stitch in stitches { stitch.side is :back or design.stitches.has(stitch) })
-    and (every at in 0..stitches.size {
-      every earlier in 0..at { stitches[earlier] != stitches[at] }
-    })
+    and are_distinct(stitches)
 }
 
 // A back that takes the search this many guesses would be too hard for a person, so it's dropped

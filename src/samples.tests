@@ -21,7 +21,7 @@ pub fn design_of(pairs: [(Spot, Spot)], width: u8) -> Design? {
   }
 
   if stitches.size < 2 { return none }
-  Design { corner: hole_at(8, width), stitches }
+  Design(hole_at(8, width), stitches)
 }
 
 fn hole_at(spot: Spot, width: u8) -> Hole { Hole { row: spot / width, column: spot % width } }
