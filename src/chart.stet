@@ -5,9 +5,12 @@
 //     o---o
 //
 // Holes are at every other character of every other line, and strokes join them into stitches.
+part proofs/chart
+
 import ./cloth {
   Coordinate, Design, Hole, Stitch, are_distinct, max_design_stitches, max_holes_across,
 }
+import ./notation { is_stroke, mark_at, shows_hole, shows_just, shows_stitch }
 
 // A character's place in the chart, counted from 0.
 pub data Place { line: Int, offset: Int }
@@ -55,59 +58,73 @@ fn Place.of(hole: Hole) -> Place {
   Place { line: 2 * Int(hole.row), offset: 2 * Int(hole.column) }
 }
 
-// A chart's holes and strokes. An X is two strokes in one place.
-data Marks { holes: Map<Place, Hole>, strokes: Set<(Place, Stroke)> }
+// An X is two strokes in one place.
+type Strokes = Set<(Place, Stroke)>
 
-spec fn Marks.are_in_place(self) -> Bool {
-  every place, hole in @holes { place == Place.of(hole) }
+// A chart's lines, and all the holes and strokes in them.
+type Marks { lines: [Str], holes: Map<Place, Hole>, strokes: Strokes }
+  claim are_read_up_to(@holes, @strokes, @lines, @lines.size, 0)
+
+fn strokes_of(mark: u8) -> List<Stroke> {
+  claim every stroke: Stroke {
+    result.has(stroke) == is_stroke(mark, stroke.down, stroke.right)
+  }
+
+  Stroke.all.filter(stroke => stroke.marks.has(mark))
 }
 
-fn read_marks(chart: Str) -> Marks {
-  claim if succeeds { result.are_in_place() }
+fn read_marks(lines: [Str]) -> Marks {
+  claim if succeeds { result.lines == lines }
 
-  var holes = Map<Place, Hole>(), strokes = Set<(Place, Stroke)>()
-  for line, text in chart.trim_prefix("\u{feff}").lines() {
+  var holes = Map<Place, Hole>(), strokes = Strokes()
+  for line, text in lines {
+    invariant are_read_up_to(holes, strokes, lines, line, 0)
+
     for offset, mark in text.bytes {
+      invariant are_read_up_to(holes, strokes, lines, line, offset)
+
       place = Place { line, offset }
       if mark is 'o' | '.' {
         holes[place] = place.hole()
       } else if mark != ' ' {
-        drawn = Stroke.all.filter(stroke => stroke.marks.has(mark))
+        drawn = strokes_of(mark)
         if drawn.is_empty() { fail ChartError.at(place, :unknown_mark) }
-        for stroke in drawn { strokes.add((place, stroke)) }
+        strokes.extend(drawn.map(stroke => (place, stroke)))
       }
     }
   }
 
-  Marks { holes, strokes }
-}
-
-spec fn leaves_by(stitch: Stitch, stroke: Stroke) -> Bool {
-  (Int(stitch.last.row) - Int(stitch.first.row)).sign() == stroke.down
-    and (Int(stitch.last.column) - Int(stitch.first.column)).sign() == stroke.right
+  Marks { lines, holes, strokes }
 }
 
 // Returns the stitch that leaves a hole in this direction, and notes the strokes that it's made of.
-fn Marks.follow(self, first: Hole, stroke: Stroke, edit followed: Set<(Place, Stroke)>) -> Stitch? {
-  proved require @are_in_place()
-  claim if succeeds and result is some(stitch) {
-    stitch.side is :front
-      and stitch.first == first
-      and leaves_by(stitch, stroke)
-      and @holes.has(Place.of(stitch.last))
+fn Marks.follow(self, first: Hole, stroke: Stroke, edit followed: Strokes) -> Stitch? {
+  proved require shows_hole(@lines, first)
+  claim if succeeds {
+    every stitch: Stitch {
+      (result == stitch) == (shows_stitch(@lines, stitch) and leaves_by(stitch, first, stroke))
+    }
   }
 
   start = Place.of(first)
   var end = start
   spec var length = 0
   while @strokes.has((end.after(stroke), stroke)) {
-    invariant length >= 0
     invariant end.line == start.line + length * stroke.down
     invariant end.offset == start.offset + length * stroke.right
+    invariant shows_run(@lines, first, stroke, length)
 
     end = end.after(stroke)
     spec length += 1
     followed.add((end, stroke))
+  }
+
+  prove every stitch: Stitch {
+    if shows_stitch(@lines, stitch) and leaves_by(stitch, first, stroke) {
+      Place.of(stitch.last) == end.after(stroke)
+    }
+  } by {
+    stitch_ends_with_run(@lines, stitch, stroke, length)
   }
 
   if end == start { return none }
@@ -115,35 +132,21 @@ fn Marks.follow(self, first: Hole, stroke: Stroke, edit followed: Set<(Place, St
   Stitch.between(:front, first, last)
 }
 
-fn Marks.corner(self) -> Hole {
-  claim every _, hole in @holes { hole.row <= result.row and hole.column <= result.column }
-
-  var corner = Hole { row: 0, column: 0 }
-  for _, hole in @holes {
-    corner = Hole { row: max(corner.row, hole.row), column: max(corner.column, hole.column) }
-  }
-
-  corner
-}
-
 fn Marks.stitches(self) -> List<Stitch> {
-  proved require @are_in_place()
-  claim if succeeds { are_distinct(result) }
-  claim if succeeds {
-    every stitch in result {
-      stitch.side is :front
-        and @holes.has(Place.of(stitch.first))
-        and @holes.has(Place.of(stitch.last))
-    }
-  }
+  claim if succeeds { are_distinct(result) and shows_just(@lines, result) }
 
-  var stitches = List<Stitch>(), followed = Set<(Place, Stroke)>()
+  var stitches = List<Stitch>(), followed = Strokes()
   for _, first in @holes {
-    invariant every stitch in stitches { not _rest.has(Place.of(stitch.first)) }
+    invariant every stitch: Stitch {
+      stitches.has(stitch)
+        == (shows_stitch(@lines, stitch) and not _rest.has(Place.of(stitch.first)))
+    }
 
+    spec earlier = stitches
     for tried, stroke in Stroke.all {
-      invariant every stitch in stitches {
-        stitch.first != first or every later in Stroke.all[tried..] { not leaves_by(stitch, later) }
+      invariant every stitch: Stitch {
+        is_tried = any way in Stroke.all[..tried] { leaves_by(stitch, first, way) }
+        stitches.has(stitch) == (earlier.has(stitch) or (shows_stitch(@lines, stitch) and is_tried))
       }
 
       if @follow(first, stroke, edit followed) is some(stitch) { stitches.push(stitch) }
@@ -157,9 +160,27 @@ fn Marks.stitches(self) -> List<Stitch> {
   stitches
 }
 
+fn Marks.corner(self) -> Hole {
+  claim every _, hole in @holes { hole.row <= result.row and hole.column <= result.column }
+
+  var corner = Hole { row: 0, column: 0 }
+  for _, hole in @holes {
+    corner = Hole { row: max(corner.row, hole.row), column: max(corner.column, hole.column) }
+  }
+
+  corner
+}
+
 pub fn parse(chart: Str) -> Design {
-  marks = read_marks(chart)
+  claim if succeeds { shows_just(chart.lines(), result.stitches) }
+
+  lines = chart.lines()
+  marks = read_marks(lines)
   stitches = marks.stitches()
   if not (2 <= stitches.size <= max_design_stitches) { fail ChartError.stitch_count(stitches.size) }
+  prove every stitch in stitches {
+    marks.holes.has(Place.of(stitch.first)) and marks.holes.has(Place.of(stitch.last))
+  }
+
   Design(marks.corner(), stitches)
 }
