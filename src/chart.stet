@@ -10,7 +10,9 @@ part proofs/chart
 import ./cloth {
   Coordinate, Design, Hole, Stitch, are_distinct, max_design_stitches, max_holes_across,
 }
-import ./notation { is_stroke, mark_at, shows_hole, shows_just, shows_stitch }
+import ./notation {
+  covers, is_stroke, mark_at, shows_hole, shows_just, shows_stitch, uses_every_stroke,
+}
 
 // A character's place in the chart, counted from 0.
 pub data Place { line: Int, offset: Int }
@@ -106,6 +108,12 @@ fn Marks.follow(self, first: Hole, stroke: Stroke, edit followed: Strokes) -> St
     }
   }
 
+  claim if succeeds {
+    every mark in followed {
+      (old followed).has(mark) or (result is some(stitch) and is_part_of(mark, stitch))
+    }
+  }
+
   start = Place.of(first)
   var end = start
   spec var length = 0
@@ -113,6 +121,9 @@ fn Marks.follow(self, first: Hole, stroke: Stroke, edit followed: Strokes) -> St
     invariant end.line == start.line + length * stroke.down
     invariant end.offset == start.offset + length * stroke.right
     invariant shows_run(@lines, first, stroke, length)
+    invariant every mark in followed {
+      (old followed).has(mark) or is_in_run(mark, start, stroke, length)
+    }
 
     end = end.after(stroke)
     spec length += 1
@@ -134,9 +145,11 @@ fn Marks.follow(self, first: Hole, stroke: Stroke, edit followed: Strokes) -> St
 
 fn Marks.stitches(self) -> List<Stitch> {
   claim if succeeds { are_distinct(result) and shows_just(@lines, result) }
+  claim if succeeds { uses_every_stroke(@lines, result) }
 
   var stitches = List<Stitch>(), followed = Strokes()
   for _, first in @holes {
+    invariant are_parts_of(followed, stitches)
     invariant every stitch: Stitch {
       stitches.has(stitch)
         == (shows_stitch(@lines, stitch) and not _rest.has(Place.of(stitch.first)))
@@ -144,6 +157,7 @@ fn Marks.stitches(self) -> List<Stitch> {
 
     spec earlier = stitches
     for tried, stroke in Stroke.all {
+      invariant are_parts_of(followed, stitches)
       invariant every stitch: Stitch {
         is_tried = any way in Stroke.all[..tried] { leaves_by(stitch, first, way) }
         stitches.has(stitch) == (earlier.has(stitch) or (shows_stitch(@lines, stitch) and is_tried))
@@ -157,6 +171,7 @@ fn Marks.stitches(self) -> List<Stitch> {
     if not followed.has((place, stroke)) { fail ChartError.at(place, :loose_stroke) }
   }
 
+  proof no_stroke_is_left(self, stitches)
   stitches
 }
 
@@ -173,6 +188,7 @@ fn Marks.corner(self) -> Hole {
 
 pub fn parse(chart: Str) -> Design {
   claim if succeeds { shows_just(chart.lines(), result.stitches) }
+  claim if succeeds { uses_every_stroke(chart.lines(), result.stitches) }
 
   lines = chart.lines()
   marks = read_marks(lines)

@@ -36,3 +36,30 @@ pub spec fn shows_stitch(lines: [Str], stitch: Stitch) -> Bool {
 pub spec fn shows_just(lines: [Str], stitches: [Stitch]) -> Bool {
   every stitch: Stitch { stitches.has(stitch) == shows_stitch(lines, stitch) }
 }
+
+// The stitch goes this way, over the character at this line and offset.
+pub spec fn covers(stitch: Stitch, line: Int, offset: Int, down: Int, right: Int) -> Bool {
+  (row, column) = (Int(stitch.first.row), Int(stitch.first.column))
+  (rows, columns) = (Int(stitch.last.row) - row, Int(stitch.last.column) - column)
+  step = if down == 0 { offset - 2 * column } else { line - 2 * row }
+  down == rows.sign()
+    and right == columns.sign()
+    and 0 < step < 2 * max(rows, columns.abs())
+    and line == 2 * row + step * down
+    and offset == 2 * column + step * right
+}
+
+// No stroke of the chart is left over, not even half of an X.
+pub spec fn uses_every_stroke(lines: [Str], stitches: [Stitch]) -> Bool {
+  every line in 0..lines.size {
+    every offset in 0..lines[line].size {
+      every down in 0..=1 {
+        every right in -1..=1 {
+          if is_stroke(mark_at(lines, line, offset), down, right) {
+            any stitch in stitches { covers(stitch, line, offset, down, right) }
+          }
+        }
+      }
+    }
+  }
+}

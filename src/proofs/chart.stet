@@ -56,3 +56,47 @@ proof fn stitch_ends_with_run(lines: [Str], stitch: Stitch, stroke: Stroke, leng
   prove shows_run(lines, stitch.first, stroke, reach - 1)
   prove not shows_run(lines, stitch.first, stroke, reach)
 }
+
+spec fn is_in_run(mark: (Place, Stroke), start: Place, stroke: Stroke, length: Int) -> Bool {
+  (place, way) = mark
+  step = if stroke.down == 0 { place.offset - start.offset } else { place.line - start.line }
+  way == stroke
+    and 1 <= step <= length
+    and place.line == start.line + step * stroke.down
+    and place.offset == start.offset + step * stroke.right
+}
+
+spec fn is_part_of(mark: (Place, Stroke), stitch: Stitch) -> Bool {
+  (place, stroke) = mark
+  covers(stitch, place.line, place.offset, stroke.down, stroke.right)
+}
+
+spec fn are_parts_of(strokes: Strokes, stitches: [Stitch]) -> Bool {
+  every mark in strokes {
+    any stitch in stitches { is_part_of(mark, stitch) }
+  }
+}
+
+proof fn no_stroke_is_left(marks: Marks, stitches: [Stitch]) {
+  require are_parts_of(marks.strokes, stitches)
+  claim uses_every_stroke(marks.lines, stitches)
+
+  prove every line in 0..marks.lines.size {
+    every offset in 0..marks.lines[line].size {
+      every down in 0..=1 {
+        every right in -1..=1 {
+          if is_stroke(mark_at(marks.lines, line, offset), down, right) {
+            any stitch in stitches { covers(stitch, line, offset, down, right) }
+          }
+        }
+      }
+    }
+  } by {
+    prove marks.strokes.has((Place { line, offset }, stroke_going(down, right)))
+  }
+}
+
+spec fn stroke_going(down: Int, right: Int) -> Stroke {
+  if down == 0 { return :across }
+  if right < 0 { :down_left } else if right == 0 { :upright } else { :down_right }
+}
