@@ -1,3 +1,5 @@
+import ./samples
+
 fn stitches_of(chart: Str) -> Text {
   parse(chart).stitches.map(stitch => "{stitch.first.name()}-{stitch.last.name()}").join(" ")
 }
@@ -50,4 +52,26 @@ test "any text is read or refused, without a panic" (marks: List<u8>, rest: Text
   for mark in marks { chart.push_char(Char(alphabet[mark % alphabet.size])) }
   _ = parse(chart) catch _ {}
   _ = parse(chart + rest) catch _ {}
+}
+
+// The claims only speak of charts that are accepted.
+test "any design that's drawn as a chart is accepted, and read back with its grid" (seed: Int) {
+  drawn = samples.drawing(seed, each(5, 60))
+  design = parse(drawn.chart)
+  expect design.corner == drawn.corner
+  expect design.stitches.size == drawn.stitches.size
+  expect Set.of(design.stitches) == Set.of(drawn.stitches)
+}
+
+test "a chart that has lost a stroke is refused, or loses just that stitch" (seed: Int, pick: u16) {
+  drawn = samples.drawing(seed, 20)
+  strokes = List.filled_by(drawn.chart.size, at => at).filter(at => `-|/\`.has(drawn.chart[at]))
+  at = strokes.get(Int(pick) % max(strokes.size, 1)) else return
+  design = parse("{drawn.chart[..at]} {drawn.chart[at + 1..]}") catch e {
+    expect e is :at(_, :loose_stroke) | :stitch_count(1)
+    return
+  }
+
+  expect design.stitches.size == drawn.stitches.size - 1
+  expect design.stitches.all(stitch => drawn.stitches.has(stitch))
 }

@@ -1,4 +1,5 @@
 // Designs that the tests of several modules share.
+import random
 import ./chart
 import ./cloth { Design, Hole, Stitch }
 
@@ -25,3 +26,81 @@ pub fn design_of(pairs: [(Spot, Spot)], width: u8) -> Design? {
 }
 
 fn hole_at(spot: Spot, width: u8) -> Hole { Hole { row: spot / width, column: spot % width } }
+
+// A chart, with the design that was meant by it. It's made with none of the reader's code.
+pub data Drawing { chart: Text, corner: Hole, stitches: List<Stitch> }
+
+// Rows and columns. The narrow grids force long back stitches to pass over holes.
+const grid_sizes = [(1, 26), (26, 1), (2, 26), (2, 6), (3, 3), (5, 5), (26, 26)]
+
+table Way | mark: Char | down: Int | right: Int {
+  across  | '-'        | 0         | 1
+  upright | '|'        | 1         | 0
+  rising  | '/'        | -1        | 1
+  falling | '\\'       | 1         | 1
+}
+
+// Draws from 2 to `most` stitches at random, of any length and direction that a chart can show.
+pub fn drawing(seed: Int, most: Int) -> Drawing {
+  var rng = random.new(seed)
+  loop {
+    (rows, columns) = grid_sizes[rng.below(grid_sizes.size)]
+    (wanted, longest) = (2 + rng.below(most - 1), [1, 3, 25][rng.below(3)])
+    var canvas = List.filled(2 * rows - 1, List.filled(2 * columns - 1, Char(' ')))
+    var stitches = List<Stitch>()
+    for _ in 0..1000 {
+      (way, length) = (Way.all[rng.below(4)], 1 + rng.below(longest))
+      (row, column) = (rng.below(rows), rng.below(columns))
+      (end_row, end_column) = (row + length * way.down, column + length * way.right)
+      if not (0 <= end_row < rows and end_column < columns) { continue }
+      canvas = with_stitch(canvas, 2 * row, 2 * column, way, 2 * length) else continue
+      stitches.push(Stitch.between(:front, hole(row, column), hole(end_row, end_column)))
+      if stitches.size == wanted { break }
+    }
+
+    if stitches.size >= 2 {
+      return Drawing {
+        chart: typed(canvas, edit rng),
+        corner: hole(rows - 1, columns - 1),
+        stitches,
+      }
+    }
+  }
+}
+
+pub fn hole(row: Int, column: Int) -> Hole { Hole { row: u8(row), column: u8(column) } }
+
+type Canvas = List<List<Char>>
+
+// Returns none if another stitch is in the way.
+fn with_stitch(take canvas: Canvas, line: Int, offset: Int, way: Way, steps: Int) -> Canvas? {
+  for step in 0..=steps {
+    mark: Char = if step == 0 or step == steps { 'o' } else { way.mark }
+    edit cell = canvas[line + step * way.down][offset + step * way.right]
+    cell = match (cell, mark) {
+      (' ', _) | ('o', 'o') => mark
+      ('/', '\\') | ('\\', '/') => 'X'
+      else => return none
+    }
+  }
+
+  canvas
+}
+
+// Marks the free holes, and mixes the ways that there are to write a hole, a cross and a line's
+// end.
+fn typed(canvas: Canvas, edit rng: random.Rng) -> Text {
+  var text = ""
+  for line, cells in canvas {
+    var marks = ""
+    for offset, cell in cells {
+      is_hole = cell == 'o' or (cell == ' ' and line % 2 == 0 and offset % 2 == 0)
+      spellings: [Char; 2] = if is_hole { ['o', '.'] } else { [cell, cell.lower_ascii()] }
+      marks.push_char(spellings[rng.below(2)])
+    }
+
+    text += marks.trim_end() + ["\n", "\r\n", "  \n"][rng.below(3)]
+  }
+
+  text
+}
