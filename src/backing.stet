@@ -9,6 +9,8 @@ import ./geometry { Point, hole_clearance }
 // Returns a path that sews the design, with a back that's short, easy to read and needs few hints.
 // Each later draft cares half as much about hints, which tends to make an easier puzzle.
 pub fn plan(design: Design, seed: Int, draft: Size = 0) -> List<Hole> {
+  claim result.size % 2 == 0
+
   var path = first_path(design), rng = random.stream(seed, draft)
   tidy(edit path, back_costs(design), 0.5.pow(F64(draft)), edit rng)
   path

@@ -1,7 +1,7 @@
 // Makes a puzzle: sews a design, and numbers stitches until only that route is left.
 import ./backing
 import ./cloth { Design, Hole, Stitch, are_distinct }
-import ./route { Hint, Pass, fits, follows_rules, has_rival, is_route }
+import ./route { Hint, Pass, fits, follows_rules, has_rival, is_route, is_route_from_either_side }
 import ./search { Budget, OutOfGuesses, find_rival }
 
 pub type Puzzle {
@@ -13,6 +13,12 @@ pub type Puzzle {
   claim is_route(@stitches, @key) and fits(@key, @hints)
   claim not has_rival(@stitches, @hints, @key)
   claim every hint in @hints { has_rival(@stitches, without(@hints, hint), @key) }
+
+  // The key ends on the front, and so no route can start on the back, even with no numbers to fit.
+  claim @key.size % 2 == 1
+  claim every other: List<Pass> {
+    is_route_from_either_side(@stitches, other) == is_route(@stitches, other)
+  }
 
 pub spec fn without(hints: [Hint], hint: Hint) -> [Hint] { hints.filter(other => other != hint) }
 
@@ -43,11 +49,18 @@ pub fn make(design: Design, seed: Int, allowance: Size = first_allowance) -> Puz
 }
 
 fn from_path(design: Design, path: [Hole], edit budget: Budget) -> Puzzle {
+  proved require path.size % 2 == 0
   claim if succeeds { is_completion(result.stitches, design) }
 
   (stitches, key) = route.sew(path)
   if not (completes(design, stitches) and follows_rules(stitches, key)) {
     panic("the planned path doesn't sew the design")
+  }
+
+  prove every other: List<Pass> {
+    is_route_from_either_side(stitches, other) == is_route(stitches, other)
+  } by {
+    route.routes_start_on_front(stitches, key, other)
   }
 
   enough = enough_hints(stitches, key, edit budget)

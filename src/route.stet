@@ -1,4 +1,6 @@
 // The rules of the puzzle: what counts as a route, and what it means to fit the numbers.
+part proofs/route
+
 import ./cloth { Hole, Side, Stitch, max_design_stitches }
 
 pub const max_stitches = 2 * max_design_stitches - 1
@@ -55,6 +57,19 @@ pub spec fn is_route(stitches: [Stitch], route: [Pass]) -> Bool {
     and sews_each_once(route)
 }
 
+// All that SPEC.md asks of a route. Unlike `is_route`, this lets it start on the back.
+pub spec fn is_route_from_either_side(stitches: [Stitch], route: [Pass]) -> Bool {
+  route.size == stitches.size
+    and (every pass in route {
+      pass.stitch < stitches.size and has_same_ends(pass, stitches[pass.stitch])
+    })
+    and (every step in 1..route.size {
+      stitches[route[step - 1].stitch].side != stitches[route[step].stitch].side
+    })
+    and is_unbroken(route)
+    and sews_each_once(route)
+}
+
 pub spec fn fits(route: [Pass], hints: [Hint]) -> Bool {
   every hint in hints {
     hint.step < route.size and route[hint.step].stitch == hint.stitch
@@ -89,6 +104,8 @@ pub fn follows_rules(stitches: [Stitch], route: [Pass]) -> Bool {
 
 // Returns the stitches that a needle leaves by going through these holes, and its route over them.
 pub fn sew(path: [Hole]) -> (List<Stitch>, List<Pass>) {
+  claim result.0.size == max(path.size - 1, 0)
+
   var stitches = List<Stitch>(), route = List<Pass>()
   for step in 0..path.size - 1 {
     (from, to) = (path[step], path[step + 1])

@@ -1,0 +1,37 @@
+// Why no route can start on the back.
+part of route
+
+// The key starts and ends on the front, so the back has one stitch fewer. A route that started
+// there would need one more.
+pub proof fn routes_start_on_front(stitches: [Stitch], key: [Pass], other: [Pass]) {
+  require is_route(stitches, key), key.size % 2 == 1
+  claim is_route_from_either_side(stitches, other) == is_route(stitches, other)
+
+  if not is_route_from_either_side(stitches, other) { return }
+  first_side = stitches[other[0].stitch].side
+  prove every step in 0..other.size {
+    (stitches[other[step].stitch].side == first_side) == (step % 2 == 0)
+  } by {
+    even_steps_share_a_side(stitches, other, step)
+  }
+
+  if first_side is :back {
+    backs = key.size / 2
+    key_steps = range_list(0, backs + 1).map(at => step_of(key, other[2 * at].stitch))
+    prove every step in key_steps { 0 <= step < key.size and step % 2 == 1 }
+    pigeonhole_in_range(key_steps, step => step / 2, 0, backs)
+  }
+}
+
+proof fn even_steps_share_a_side(stitches: [Stitch], route: [Pass], step: Int) {
+  require is_route_from_either_side(stitches, route), 0 <= step < route.size
+  claim (stitches[route[step].stitch].side == stitches[route[0].stitch].side) == (step % 2 == 0)
+
+  if step > 0 { even_steps_share_a_side(stitches, route, step - 1) }
+}
+
+spec fn step_of(route: [Pass], stitch: Int) -> Int {
+  claim if sews(route, stitch) { 0 <= result < route.size and route[result].stitch == stitch }
+
+  route.find_where(pass => pass.stitch == stitch) else route.size
+}
