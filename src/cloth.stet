@@ -32,12 +32,13 @@ pub fn Stitch.between(side: Side, one: Hole, other: Hole) -> Stitch {
 
 pub const max_design_stitches = 60
 
-// Both ends of every stitch are in the grid that has this bottom right hole.
+// Both ends are in the grid that has this bottom right hole.
+pub spec fn Stitch.is_inside(self, corner: Hole) -> Bool {
+  max(@first.row, @last.row) <= corner.row and max(@first.column, @last.column) <= corner.column
+}
+
 pub spec fn are_inside(stitches: [Stitch], corner: Hole) -> Bool {
-  every stitch in stitches {
-    max(stitch.first.row, stitch.last.row) <= corner.row
-      and max(stitch.first.column, stitch.last.column) <= corner.column
-  }
+  every stitch in stitches { stitch.is_inside(corner) }
 }
 
 pub spec fn are_distinct(stitches: [Stitch]) -> Bool {

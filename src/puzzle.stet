@@ -1,6 +1,6 @@
 // Makes a puzzle: sews a design, and numbers stitches until only that route is left.
 import ./backing
-import ./cloth { Design, Hole, Stitch, are_distinct }
+import ./cloth { Design, Hole, Stitch, are_distinct, are_inside }
 import ./route { Hint, Pass, fits, follows_rules, has_rival, is_route, is_route_from_either_side }
 import ./search { Budget, OutOfGuesses, find_rival }
 
@@ -10,6 +10,7 @@ pub type Puzzle {
   pub readonly hints: List<Hint>,
   pub readonly key: List<Pass>,
 }
+  claim are_distinct(@stitches) and are_inside(@stitches, @corner)
   claim is_route(@stitches, @key) and fits(@key, @hints)
   claim not has_rival(@stitches, @hints, @key)
   claim every hint in @hints { has_rival(@stitches, without(@hints, hint), @key) }
@@ -35,7 +36,7 @@ const first_allowance = 10_000
 
 pub fn make(design: Design, seed: Int, allowance: Size = first_allowance) -> Puzzle {
   require allowance > 0
-  claim is_completion(result.stitches, design)
+  claim is_completion(result.stitches, design) and result.corner == design.corner
 
   var draft: Size = 0
   loop {
@@ -50,13 +51,16 @@ pub fn make(design: Design, seed: Int, allowance: Size = first_allowance) -> Puz
 
 fn from_path(design: Design, path: [Hole], edit budget: Budget) -> Puzzle {
   proved require path.size % 2 == 0
-  claim if succeeds { is_completion(result.stitches, design) }
+  claim if succeeds {
+    is_completion(result.stitches, design) and result.corner == design.corner
+  }
 
   (stitches, key) = route.sew(path)
   if not (completes(design, stitches) and follows_rules(stitches, key)) {
     panic("the planned path doesn't sew the design")
   }
 
+  proof route.back_stays_inside(stitches, key, design.corner)
   prove every other: List<Pass> {
     is_route_from_either_side(stitches, other) == is_route(stitches, other)
   } by {

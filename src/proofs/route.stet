@@ -1,4 +1,4 @@
-// Why no route can start on the back.
+// What follows from a key that starts and ends on the front.
 part of route
 
 // The key starts and ends on the front, so the back has one stitch fewer. A route that started
@@ -34,4 +34,19 @@ spec fn step_of(route: [Pass], stitch: Int) -> Int {
   claim if sews(route, stitch) { 0 <= result < route.size and route[result].stitch == stitch }
 
   route.find_where(pass => pass.stitch == stitch) else route.size
+}
+
+// Each back stitch runs from the end of one front stitch to the start of another.
+pub proof fn back_stays_inside(stitches: [Stitch], key: [Pass], corner: Hole) {
+  require is_route(stitches, key), key.size % 2 == 1
+  require every stitch in stitches { stitch.side is :back or stitch.is_inside(corner) }
+  claim cloth.are_inside(stitches, corner)
+
+  prove every id in 0..stitches.size { stitches[id].is_inside(corner) } by {
+    step = step_of(key, id)
+    if step % 2 == 1 {
+      prove stitches[key[step - 1].stitch].is_inside(corner)
+      prove stitches[key[step + 1].stitch].is_inside(corner)
+    }
+  }
 }
