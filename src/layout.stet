@@ -2,8 +2,17 @@
 import ./cloth { Hole, Side, Stitch }
 import ./geometry { Curve, Point, hole_clearance }
 
+// A hole is as far from the top on both sides. It's as far from the back's right edge as it is from
+// the front's left edge.
+pub spec fn is_view_of(point: Point, hole: Hole, side: Side, corner: Hole) -> Bool {
+  from_left = if side is :front { Int(hole.column) } else { Int(corner.column) - Int(hole.column) }
+  point.x == F64(from_left) and point.y == F64(hole.row)
+}
+
 // The cloth is turned over from left to right, so the back's columns run the other way.
 pub fn seen_at(hole: Hole, side: Side, corner: Hole) -> Point {
+  claim is_view_of(result, hole, side, corner)
+
   front = Point.of(hole)
   match side {
     :front => front
@@ -11,17 +20,44 @@ pub fn seen_at(hole: Hole, side: Side, corner: Hole) -> Point {
   }
 }
 
+// The back is never a plain copy of the front, nor upside down, nor off the cloth.
+pub proof fn turning_swaps_left_and_right(one: Hole, other: Hole, corner: Hole) {
+  require one.column <= corner.column, other.column <= corner.column
+  claim (seen_at(one, :front, corner).x < seen_at(other, :front, corner).x)
+    == (seen_at(one, :back, corner).x > seen_at(other, :back, corner).x)
+  claim seen_at(one, :front, corner).y == seen_at(one, :back, corner).y
+  claim 0.0 <= seen_at(one, :back, corner).x <= F64(corner.column)
+}
+
 pub data Thread { stitch: Stitch, curve: Curve, label: Point }
+
+// There's one thread for each stitch of this side, and it joins that stitch's holes as they're seen
+// from there.
+pub spec fn shows_side(laid: [Thread], stitches: [Stitch], side: Side, corner: Hole) -> Bool {
+  is_permutation(laid.map(thread => thread.stitch), stitches.filter(stitch => stitch.side == side))
+    and every thread in laid { joins_its_holes(thread, side, corner) }
+}
+
+pub spec fn joins_its_holes(thread: Thread, side: Side, corner: Hole) -> Bool {
+  is_view_of(thread.curve.start, thread.stitch.first, side, corner)
+    and is_view_of(thread.curve.end, thread.stitch.last, side, corner)
+}
 
 // Lays out one side's stitches. They're sorted first, so that nothing in the result depends on the
 // order in which they're sewn.
 pub fn threads(stitches: [Stitch], side: Side, corner: Hole, label_radius: F64) -> List<Thread> {
+  claim shows_side(result, stitches, side, corner)
+
   holes = stitches
     .flat_map(stitch => [stitch.first, stitch.last])
     .map(hole => seen_at(hole, side, corner))
   shown = stitches.filter(stitch => stitch.side == side)
+  sorted = shown.sorted_by(stitch => (stitch.first, stitch.last))
   var laid = List<Thread>()
-  for stitch in shown.sorted_by(stitch => (stitch.first, stitch.last)) {
+  for at, stitch in sorted {
+    invariant laid.map(thread => thread.stitch) == sorted[..at]
+    invariant every thread in laid { joins_its_holes(thread, side, corner) }
+
     (start, end) = (seen_at(stitch.first, side, corner), seen_at(stitch.last, side, corner))
     curve = clear_curve(start, end, holes)
     laid.push(Thread { stitch, curve, label: curve.at(0.5) })
@@ -54,6 +90,8 @@ const bows = [0.0, 0.15, -0.15, 0.32, -0.32, 0.45, -0.45]
 
 // A thread is straight unless it would run over a hole that's in use, and seem to end there.
 fn clear_curve(start: Point, end: Point, holes: [Point]) -> Curve {
+  claim identical(result.start, start) and identical(result.end, end)
+
   others = holes.filter(hole => hole != start and hole != end)
   curves = bows.map(bow => Curve { start, end, bow })
   curves.max_by(curve => {
