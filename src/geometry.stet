@@ -45,6 +45,13 @@ pub fn Curve.at(self, share: F64) -> Point {
   @start.toward(control, share).toward(control.toward(@end, share), share)
 }
 
+// Which way the curve is going there, in degrees clockwise from the right.
+pub fn Curve.heading(self, share: F64) -> F64 {
+  control = @control()
+  (from, to) = (@start.toward(control, share), control.toward(@end, share))
+  (to.y - from.y).atan2(to.x - from.x).to_degrees()
+}
+
 pub fn Curve.distance(self, point: Point) -> F64 {
   pieces = if @bow == 0.0 { 1 } else { 12 }
   var nearest = F64.infinity()

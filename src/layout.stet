@@ -29,7 +29,13 @@ pub proof fn turning_swaps_left_and_right(one: Hole, other: Hole, corner: Hole) 
   claim 0.0 <= seen_at(one, :back, corner).x <= F64(corner.column)
 }
 
-pub data Thread { stitch: Stitch, curve: Curve, label: Point }
+pub data Thread {
+  stitch: Stitch,
+  curve: Curve,
+  label_share: F64 = 0.5,  // How far along the curve its number goes.
+}
+
+pub fn Thread.label(self) -> Point { @curve.at(@label_share) }
 
 // There's one thread for each stitch of this side, and it joins that stitch's holes as they're seen
 // from there.
@@ -60,13 +66,13 @@ pub fn threads(stitches: [Stitch], side: Side, corner: Hole, label_radius: F64) 
 
     (start, end) = (seen_at(stitch.first, side, corner), seen_at(stitch.last, side, corner))
     curve = clear_curve(start, end, holes)
-    laid.push(Thread { stitch, curve, label: curve.at(0.5) })
+    laid.push(Thread { stitch, curve })
   }
 
   // Later rounds let a label use the room that another has left.
   for _ in 0..3 {
     for at in 0..laid.size {
-      laid[at].label = clear_spot(laid[at], laid, holes, label_radius)
+      laid[at].label_share = clear_share(laid[at], laid, holes, label_radius)
     }
   }
 
@@ -78,8 +84,8 @@ pub fn is_legible(laid: [Thread], label_radius: F64) -> Bool {
   for thread in laid {
     for other in laid {
       if other.stitch == thread.stitch { continue }
-      if other.curve.distance(thread.label) < 1.35 * label_radius { return false }
-      if other.label.distance(thread.label) < 2.3 * label_radius { return false }
+      if other.curve.distance(thread.label()) < 1.35 * label_radius { return false }
+      if other.label().distance(thread.label()) < 2.3 * label_radius { return false }
     }
   }
 
@@ -109,15 +115,15 @@ const label_shares = List
 
 // The spot nearest the thread's middle that's well clear of holes, other threads and their labels,
 // or else the clearest that there is.
-fn clear_spot(thread: Thread, all: [Thread], holes: [Point], label_radius: F64) -> Point {
+fn clear_share(thread: Thread, all: [Thread], holes: [Point], label_radius: F64) -> F64 {
   others = all.filter(other => other.stitch != thread.stitch)
-  spots = label_shares.map(share => thread.curve.at(share))
-  spots.max_by(spot => {
+  label_shares.max_by(share => {
+    spot = thread.curve.at(share)
     var room = 2.4 * label_radius
     for hole in holes { room = min(room, spot.distance(hole) - label_radius / 2.0) }
     for other in others {
       room = min(room, other.curve.distance(spot))
-      room = min(room, spot.distance(other.label) - 1.8 * label_radius)
+      room = min(room, spot.distance(other.label()) - 1.8 * label_radius)
     }
 
     room

@@ -25,10 +25,10 @@ test "in the samples, threads are straight, and a label touches no thread or lab
     for side in Side.all {
       laid = threads(stitches, side, design.corner, label_radius)
       for thread in laid {
-        expect thread.curve.bow == 0.0 and thread.curve.distance(thread.label) < 0.001
+        expect thread.curve.bow == 0.0 and thread.curve.distance(thread.label()) < 0.001
         for other in laid.filter(other => other.stitch != thread.stitch) {
-          expect other.curve.distance(thread.label) > label_radius
-          expect other.label.distance(thread.label) > 2.0 * label_radius
+          expect other.curve.distance(thread.label()) > label_radius
+          expect other.label().distance(thread.label()) > 2.0 * label_radius
         }
       }
     }

@@ -141,7 +141,7 @@ fn Panel.badge(self, thread: Thread, label: Label) -> Html {
   color = thread_color(thread.stitch.side)
   arrow: Html = if label.toward is some(hole) { arrowhead(thread, hole, color) } else { "" }
   """
-    <g class="number" transform="translate({@pixels(thread.label.x)} {@pixels(thread.label.y)})">
+    <g class="number" transform="translate({@pixels(thread.label().x)} {@pixels(thread.label().y)})">
       {arrow}<circle r="{label_radius}" fill="#fff" stroke="{color}" stroke-width="2"/>
       <text y="5" font-weight="bold">{label.number}</text>
     </g>\n
@@ -149,8 +149,7 @@ fn Panel.badge(self, thread: Thread, label: Label) -> Html {
 }
 
 fn arrowhead(thread: Thread, toward: Hole, color: Str) -> Html {
-  Curve { start, end, .. } = thread.curve
-  (from, to) = if toward == thread.stitch.last { (start, end) } else { (end, start) }
-  degrees = (to.y - from.y).atan2(to.x - from.x).to_degrees().to_fixed(1)
+  turn = if toward == thread.stitch.last { 0.0 } else { 180.0 }
+  degrees = (thread.curve.heading(thread.label_share) + turn).to_fixed(1)
   "<path d='M 6 -11 L 23 0 L 6 11 Z' transform='rotate({degrees})' fill='{color}'/>"
 }

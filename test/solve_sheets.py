@@ -1,5 +1,6 @@
 #!/usr/bin/env python3
 """Runs the built program, and checks its sheets as a stitcher would, from what's drawn on them."""
+import cmath
 import math
 import os
 import subprocess
@@ -15,6 +16,12 @@ o-----o .
 o . . o-o
 """[1:]
 SPLIT_LINE = "o-o-o o-o-o o-o-o"  # This can't be sewn without passing over a hole.
+# This has a bowed thread whose number isn't at its middle.
+TWO_ROWS = """
+o o-----------------------------o o-------o-o o-o-o
+| |                                             |
+o-o-o-------------------------------------------o-o
+"""[1:]
 CROSSES = "o o o\n X X\no o o\n X X\no o o"
 LARGEST_LATTICE = "\n| | | | | |\n".join(["o-o-o-o-o-o"] * 6)
 LARGEST_GRID = ("\n" * 10).join(["o-o-o-o-o-o " + ". " * 14 + "o-o-o-o-o-o"] * 6)
@@ -34,8 +41,27 @@ def points_along(path):
     ]
 
 
+def arguments_of(element, function):
+    """Returns the numbers in a transform such as "translate(3 4)"."""
+    name, arguments = element.get("transform").rstrip(")").split("(")
+    assert name == function
+    return tuple(float(word) for word in arguments.split())
+
+
+def end_pointed_at(arrow, center, line):
+    """Returns the end of the line that you reach by following the arrow along it."""
+    outline = [float(word) for word in arrow.get("d").split() if word not in "MLZ"]
+    [degrees] = arguments_of(arrow, "rotate")
+    tip = max(map(complex, outline[::2], outline[1::2]), key=abs)
+    tip *= cmath.rect(1, math.radians(degrees))
+    at = min(range(len(line) - 1), key=lambda at: math.dist(center, line[at]))
+    turn = abs(math.degrees(cmath.phase(tip / (complex(*line[at + 1]) - complex(*line[at])))))
+    assert turn < 1 or turn > 179, f"an arrow points {turn:.0f} degrees off its thread"
+    return line[-1] if turn < 1 else line[0]
+
+
 def read_side(sheet, side):
-    """Returns the side's stitches, each with its number or None."""
+    """Returns the side's stitches, each with its number or None, and the holes that arrows lead to."""
     [panel] = with_class(sheet, side)
     columns = {float(text.get("x")): text.text for text in with_class(panel, "column")}
     rows = {float(text.get("y")): text.text for text in with_class(panel, "row")}
@@ -54,22 +80,27 @@ def read_side(sheet, side):
         for hole in holes - {line[0], line[-1]}:
             assert all(math.dist(hole, point) > 12 for point in line), "a stitch runs over a hole"
 
-    numbers = dict.fromkeys(lines)
+    numbers, arrows = dict.fromkeys(lines), {}
     for badge in with_class(panel, "number"):
-        center = [float(word) for word in badge.get("transform")[len("translate("):-1].split()]
+        center = arguments_of(badge, "translate")
         touched = [
             stitch for stitch, line in lines.items()
             if any(math.dist(center, point) < 15 for point in line)
         ]
         assert len(touched) == 1 and numbers[touched[0]] is None, "a number's stitch is unclear"
         numbers[touched[0]] = int(badge[-1].text)
-    return numbers
+        for arrow in badge.findall("{*}path"):
+            x, y = end_pointed_at(arrow, center, lines[touched[0]])
+            arrows[touched[0]] = columns[x] + rows[y]
+    return numbers, arrows
 
 
 def read_sheet(path):
     sheet = ElementTree.parse(path).getroot()
     listed = [" ".join(text.text for text in step) for step in with_class(sheet, "step")]
-    return read_side(sheet, "front") | read_side(sheet, "back"), listed
+    front, front_arrows = read_side(sheet, "front")
+    back, back_arrows = read_side(sheet, "back")
+    return front | back, front_arrows | back_arrows, listed
 
 
 def count_routes(numbers):
@@ -94,9 +125,9 @@ def make_puzzle(chart, seed):
     """Returns the puzzle's stitches and numbers, once its key has been checked."""
     command = [os.environ["PROGRAM"], "-", "guild/sheets", "--seed", str(seed)]
     subprocess.run(command, input=chart, text=True, check=True)
-    puzzle, spoilers = read_sheet("guild/sheets/puzzle.svg")
-    key, listed = read_sheet("guild/sheets/key.svg")
-    assert not spoilers and puzzle.keys() == key.keys()
+    puzzle, *spoilers = read_sheet("guild/sheets/puzzle.svg")
+    key, arrows, listed = read_sheet("guild/sheets/key.svg")
+    assert not any(spoilers) and puzzle.keys() == key.keys()
     assert all(number in [None, key[stitch]] for stitch, number in puzzle.items())
     assert sorted(key.values()) == list(range(1, len(listed) + 1))
 
@@ -105,6 +136,7 @@ def make_puzzle(chart, seed):
         [next_hole] = ends - {hole}
         assert side == ("front" if number % 2 else "back")
         assert listed[number - 1] == f"{number} {side} {hole} → {next_hole}"
+        assert arrows[side, ends] == next_hole, "an arrow points backward"
         hole = next_hole
     return puzzle
 
@@ -113,7 +145,7 @@ def main():
     front = {"-".join(sorted(ends)) for side, ends in make_puzzle(FLAG, 1) if side == "front"}
     assert front == set("A1-D1 A1-A3 A1-B2 C2-D1 B2-C2 C2-D3 A3-D3 A3-A4 D4-E4".split())
 
-    for chart in [FLAG, SPLIT_LINE, CROSSES]:
+    for chart in [FLAG, SPLIT_LINE, TWO_ROWS, CROSSES]:
         for seed in [1, 2, 3]:
             puzzle = make_puzzle(chart, seed)
             assert count_routes(puzzle) == 1
