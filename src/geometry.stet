@@ -52,8 +52,9 @@ pub fn Curve.heading(self, share: F64) -> F64 {
   (to.y - from.y).atan2(to.x - from.x).to_degrees()
 }
 
+// A bowed curve is measured as straight pieces, which stray from it by at most 1/400 of its bow.
 pub fn Curve.distance(self, point: Point) -> F64 {
-  pieces = if @bow == 0.0 { 1 } else { 12 }
+  pieces = if @bow == 0.0 { 1 } else { 20 }
   var nearest = F64.infinity()
   for piece in 0..pieces {
     (from, to) = (@at(F64(piece) / F64(pieces)), @at(F64(piece + 1) / F64(pieces)))

@@ -49,14 +49,30 @@ pub spec fn joins_its_holes(thread: Thread, side: Side, corner: Hole) -> Bool {
     and is_view_of(thread.curve.end, thread.stitch.last, side, corner)
 }
 
+// Every hole that the needle goes through shows on both sides.
+pub fn holes_in_use(stitches: [Stitch], side: Side, corner: Hole) -> List<Point> {
+  claim every stitch in stitches {
+    (any point in result { is_view_of(point, stitch.first, side, corner) })
+      and (any point in result { is_view_of(point, stitch.last, side, corner) })
+  }
+
+  var holes = List<Hole>()
+  for stitch in stitches {
+    holes.push_unique(stitch.first)
+    holes.push_unique(stitch.last)
+  }
+
+  holes.sort()
+  prove every stitch in stitches { holes.has(stitch.first) and holes.has(stitch.last) }
+  holes.map(hole => seen_at(hole, side, corner))
+}
+
 // Lays out one side's stitches. They're sorted first, so that nothing in the result depends on the
 // order in which they're sewn.
 pub fn threads(stitches: [Stitch], side: Side, corner: Hole, label_radius: F64) -> List<Thread> {
   claim shows_side(result, stitches, side, corner)
 
-  holes = stitches
-    .flat_map(stitch => [stitch.first, stitch.last])
-    .map(hole => seen_at(hole, side, corner))
+  holes = holes_in_use(stitches, side, corner)
   shown = stitches.filter(stitch => stitch.side == side)
   sorted = shown.sorted_by(stitch => (stitch.first, stitch.last))
   var laid = List<Thread>()
@@ -79,20 +95,7 @@ pub fn threads(stitches: [Stitch], side: Side, corner: Hole, label_radius: F64) 
   laid
 }
 
-// Whether each label keeps off every thread and label but its own.
-pub fn is_legible(laid: [Thread], label_radius: F64) -> Bool {
-  for thread in laid {
-    for other in laid {
-      if other.stitch == thread.stitch { continue }
-      if other.curve.distance(thread.label()) < 1.35 * label_radius { return false }
-      if other.label().distance(thread.label()) < 2.3 * label_radius { return false }
-    }
-  }
-
-  true
-}
-
-const bows = [0.0, 0.15, -0.15, 0.32, -0.32, 0.45, -0.45]
+const bows = [0.0, 0.15, -0.15, 0.32, -0.32, 0.45, -0.45, 0.7, -0.7, 1.0, -1.0]
 
 // A thread is straight unless it would run over a hole that's in use, and seem to end there.
 fn clear_curve(start: Point, end: Point, holes: [Point]) -> Curve {

@@ -3,6 +3,7 @@ import markup
 import ./cloth { Hole, Side, Stitch, column_letter }
 import ./geometry { Curve, Point }
 import ./layout { Thread, seen_at }
+import ./legibility
 
 // Lengths are in the picture's pixels.
 const min_hem = 56
@@ -20,8 +21,7 @@ pub type Panel {
   hem: Int = min_hem,  // From the outer holes to the cloth's edge.
 }
 
-// A small grid is spread out to fill the page, and a crowded one until every stitch has room for a
-// number.
+// A small grid is spread out to fill the page, and a crowded one until it can be read.
 pub fn Panel.new(corner: Hole, stitches: [Stitch]) -> Panel {
   filling_gap = usual_grid_size / Int(max(corner.row, corner.column))
   var panel = Panel { corner, stitches, hole_gap: filling_gap.clamp(min_hole_gap, max_hole_gap) }
@@ -51,7 +51,10 @@ fn Panel.threads(self, side: Side) -> List<Thread> {
 }
 
 fn Panel.is_legible(self) -> Bool {
-  Side.all.all(side => layout.is_legible(@threads(side), @gaps(label_radius)))
+  Side.all.all(side => {
+    holes = layout.holes_in_use(@stitches, side, @corner)
+    legibility.is_legible(@threads(side), holes, @gaps(label_radius))
+  })
 }
 
 pub table thread_color(side: Side) -> Str {
@@ -117,8 +120,7 @@ fn Panel.grid(self) -> Html {
 // one.
 fn Panel.holes(self, side: Side) -> Html {
   var dots = List<Html>()
-  for hole in Set.of(@stitches.flat_map(stitch => [stitch.first, stitch.last]).sorted()) {
-    at = seen_at(hole, side, @corner)
+  for at in layout.holes_in_use(@stitches, side, @corner) {
     dots.push("<circle cx='{@pixels(at.x)}' cy='{@pixels(at.y)}' r='6.5'/>\n")
   }
 

@@ -16,6 +16,8 @@ o-----o .
 o . . o-o
 """[1:]
 SPLIT_LINE = "o-o-o o-o-o o-o-o"  # This can't be sewn without passing over a hole.
+# A long back stitch has to pass a hole that's right beside its end.
+LONG_DASH = "o-o-------------------------------------o o---o-o-o"
 # This has a bowed thread whose number isn't at its middle.
 TWO_ROWS = """
 o o-----------------------------o o-------o-o o-o-o
@@ -75,7 +77,8 @@ def read_side(sheet, side):
         assert stitch not in lines, "a stitch hides another"
         lines[stitch] = line
 
-    holes = {line[end] for line in lines.values() for end in [0, -1]}
+    holes = {(float(dot.get("cx")), float(dot.get("cy"))) for dot in panel.findall(".//*[@r='6.5']")}
+    assert holes >= {line[end] for line in lines.values() for end in [0, -1]}
     for line in lines.values():
         for hole in holes - {line[0], line[-1]}:
             assert all(math.dist(hole, point) > 12 for point in line), "a stitch runs over a hole"
@@ -83,6 +86,7 @@ def read_side(sheet, side):
     numbers, arrows = dict.fromkeys(lines), {}
     for badge in with_class(panel, "number"):
         center = arguments_of(badge, "translate")
+        assert all(math.dist(center, hole) > 19.5 for hole in holes), "a number covers a hole"
         touched = [
             stitch for stitch, line in lines.items()
             if any(math.dist(center, point) < 15 for point in line)
@@ -145,7 +149,7 @@ def main():
     front = {"-".join(sorted(ends)) for side, ends in make_puzzle(FLAG, 1) if side == "front"}
     assert front == set("A1-D1 A1-A3 A1-B2 C2-D1 B2-C2 C2-D3 A3-D3 A3-A4 D4-E4".split())
 
-    for chart in [FLAG, SPLIT_LINE, TWO_ROWS, CROSSES]:
+    for chart in [FLAG, SPLIT_LINE, LONG_DASH, TWO_ROWS, CROSSES]:
         for seed in [1, 2, 3]:
             puzzle = make_puzzle(chart, seed)
             assert count_routes(puzzle) == 1

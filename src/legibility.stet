@@ -1,0 +1,30 @@
+// Judges whether a stitcher could read one side of the cloth, however it was laid out.
+import ./geometry { Point }
+import ./layout { Thread }
+
+// How far apart the centers of things have to be, in radii of a label. Each leaves a little cloth
+// showing between them, at the sizes that panel.stet draws.
+const thread_to_hole = 1.35
+const label_to_hole = 1.7
+const label_to_thread = 1.35
+const label_to_label = 2.3
+
+pub fn is_legible(laid: [Thread], holes: [Point], label_radius: F64) -> Bool {
+  laid.all(thread => {
+    holes.all(hole => keeps_off_hole(thread, hole, label_radius))
+      and laid.all(
+        other => other.stitch == thread.stitch or keeps_off_thread(thread, other, label_radius)
+      )
+  })
+}
+
+fn keeps_off_hole(thread: Thread, hole: Point, label_radius: F64) -> Bool {
+  is_own = hole == thread.curve.start or hole == thread.curve.end
+  (is_own or thread.curve.distance(hole) >= thread_to_hole * label_radius)
+    and thread.label().distance(hole) >= label_to_hole * label_radius
+}
+
+fn keeps_off_thread(thread: Thread, other: Thread, label_radius: F64) -> Bool {
+  other.curve.distance(thread.label()) >= label_to_thread * label_radius
+    and other.label().distance(thread.label()) >= label_to_label * label_radius
+}

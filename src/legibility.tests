@@ -1,0 +1,36 @@
+import ./cloth { Stitch }
+import ./geometry { Curve }
+import ./samples
+
+// A straight thread between two holes, each given as its row and column.
+fn thread_at(from: (Int, Int), to: (Int, Int), label_share: F64 = 0.5) -> Thread {
+  stitch = Stitch.between(:front, samples.hole(from.0, from.1), samples.hole(to.0, to.1))
+  curve = Curve { start: Point.of(stitch.first), end: Point.of(stitch.last), bow: 0.0 }
+  Thread { stitch, curve, label_share }
+}
+
+fn can_read(laid: [Thread]) -> Bool {
+  is_legible(laid, laid.flat_map(thread => [thread.curve.start, thread.curve.end]), 0.1)
+}
+
+test "a thread may not run over another's hole, or brush past it" {
+  expect can_read([thread_at((0, 0), (1, 4)), thread_at((1, 3), (2, 3))])
+  expect not can_read([thread_at((0, 0), (1, 9)), thread_at((1, 8), (2, 8))])
+  expect not can_read([thread_at((1, 0), (1, 4)), thread_at((1, 3), (2, 3))])
+}
+
+test "a number may not cover a hole" {
+  expect can_read([thread_at((0, 0), (0, 1), each(0.2, 0.8))])
+  expect not can_read([thread_at((0, 0), (0, 1), each(0.15, 0.85))])
+}
+
+test "a number may not sit where two threads cross" {
+  other = thread_at((0, 1), (2, 1), 0.2)
+  expect can_read([other, thread_at((1, 0), (1, 2), 0.42)])
+  expect not can_read([other, thread_at((1, 0), (1, 2), each(0.44, 0.5))])
+}
+
+test "two numbers may not touch, even if each is clear of the other's thread" {
+  expect can_read([thread_at((0, 1), (2, 1), 0.41), thread_at((1, 0), (1, 2), 0.41)])
+  expect not can_read([thread_at((0, 1), (2, 1), 0.425), thread_at((1, 0), (1, 2), 0.425)])
+}
