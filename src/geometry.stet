@@ -64,6 +64,24 @@ pub fn Curve.distance(self, point: Point) -> F64 {
   nearest
 }
 
+// The share of this curve that's within reach of the other, going by 48 points along it.
+pub fn Curve.share_near(self, other: Curve, reach: F64) -> F64 {
+  points = 48
+  var near = 0
+  for point in 0..points {
+    if other.distance(@at((F64(point) + 0.5) / F64(points))) < reach { near += 1 }
+  }
+
+  F64(near) / F64(points)
+}
+
+test "a short thread can lie wholly along a part of a long one" {
+  start = Point { x: 0.0, y: 0.0 }
+  short = Curve { start, end: Point { x: 1.0, y: 0.0 }, bow: 0.0 }
+  long = Curve { start, end: Point { x: 4.0, y: 0.0 }, bow: 0.0 }
+  expect short.share_near(long, 0.01) == 1.0 and long.share_near(short, 0.01) == 0.25
+}
+
 test "a bowed thread passes its middle at the distance of its bow" {
   curve = Curve { start: Point { x: 0.0, y: 0.0 }, end: Point { x: 2.0, y: 0.0 }, bow: 0.25 }
   expect curve.at(0.5) == Point { x: 1.0, y: -0.25 }

@@ -81,8 +81,16 @@ pub fn threads(stitches: [Stitch], side: Side, corner: Hole, label_radius: F64) 
     invariant every thread in laid { joins_its_holes(thread, side, corner) }
 
     (start, end) = (seen_at(stitch.first, side, corner), seen_at(stitch.last, side, corner))
-    curve = clear_curve(start, end, holes)
+    curve = clear_curve(start, end, holes, [])
     laid.push(Thread { stitch, curve })
+  }
+
+  // Now that they're all there, each bowed thread can move out of the others' way.
+  for at in 0..laid.size {
+    Curve { start, end, bow } = laid[at].curve
+    if bow == 0.0 { continue }
+    others = laid.filter(other => other.stitch != laid[at].stitch).map(other => other.curve)
+    laid[at].curve = clear_curve(start, end, holes, others)
   }
 
   // Later rounds let a label use the room that another has left.
@@ -97,16 +105,30 @@ pub fn threads(stitches: [Stitch], side: Side, corner: Hole, label_radius: F64) 
 
 const bows = [0.0, 0.15, -0.15, 0.32, -0.32, 0.45, -0.45, 0.7, -0.7, 1.0, -1.0]
 
-// A thread is straight unless it would run over a hole that's in use, and seem to end there.
-fn clear_curve(start: Point, end: Point, holes: [Point]) -> Curve {
+// A bowed thread tries to come this near to any other for no more than this share of either.
+const thread_clearance = 0.1
+const fair_share_near = 0.25
+
+// The straightest curve that keeps clear of the holes and the other threads, or else the clearest.
+// One that ran over a hole would seem to end there.
+fn clear_curve(start: Point, end: Point, holes: [Point], others: [Curve]) -> Curve {
   claim identical(result.start, start) and identical(result.end, end)
 
-  others = holes.filter(hole => hole != start and hole != end)
+  passed = holes.filter(hole => hole != start and hole != end)
   curves = bows.map(bow => Curve { start, end, bow })
   curves.max_by(curve => {
-    var room = hole_clearance
-    for hole in others { room = min(room, curve.distance(hole)) }
-    room
+    var clearness = 1.0
+    for hole in passed {
+      clearness = min(clearness, curve.distance(hole) / hole_clearance)
+    }
+
+    for other in others {
+      near =
+        max(curve.share_near(other, thread_clearance), other.share_near(curve, thread_clearance))
+      if near > fair_share_near { clearness = min(clearness, fair_share_near / near) }
+    }
+
+    clearness
   }) else panic("there are bows to choose from")
 }
 

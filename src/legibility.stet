@@ -9,6 +9,11 @@ const label_to_hole = 1.7
 const label_to_thread = 1.35
 const label_to_label = 2.3
 
+// Threads touch where they cross or meet, but one that touches another for more of its length than
+// this is hard to follow.
+const max_share_touching = 1.0 / 3.0
+const thread_width = 0.75  // With its pale edges.
+
 pub fn is_legible(laid: [Thread], holes: [Point], label_radius: F64) -> Bool {
   laid.all(thread => {
     holes.all(hole => keeps_off_hole(thread, hole, label_radius))
@@ -27,4 +32,5 @@ fn keeps_off_hole(thread: Thread, hole: Point, label_radius: F64) -> Bool {
 fn keeps_off_thread(thread: Thread, other: Thread, label_radius: F64) -> Bool {
   other.curve.distance(thread.label()) >= label_to_thread * label_radius
     and other.label().distance(thread.label()) >= label_to_label * label_radius
+    and thread.curve.share_near(other.curve, thread_width * label_radius) <= max_share_touching
 }

@@ -34,3 +34,10 @@ test "two numbers may not touch, even if each is clear of the other's thread" {
   expect can_read([thread_at((0, 1), (2, 1), 0.41), thread_at((1, 0), (1, 2), 0.41)])
   expect not can_read([thread_at((0, 1), (2, 1), 0.425), thread_at((1, 0), (1, 2), 0.425)])
 }
+
+test "two threads may not lie along each other, though their numbers and holes are clear" {
+  straight = thread_at((0, 0), (1, 3), 0.8)
+  level = thread_at((0, 0), (0, 2), 0.85)
+  expect can_read([straight, Thread { ..level, curve: Curve { ..level.curve, bow: 0.32 } }])
+  expect not can_read([straight, Thread { ..level, curve: Curve { ..level.curve, bow: -0.32 } }])
+}

@@ -1,6 +1,7 @@
 #!/usr/bin/env python3
 """Runs the built program, and checks its sheets as a stitcher would, from what's drawn on them."""
 import cmath
+import itertools
 import math
 import os
 import subprocess
@@ -28,6 +29,8 @@ CROSSES = "o o o\n X X\no o o\n X X\no o o"
 LARGEST_LATTICE = "\n| | | | | |\n".join(["o-o-o-o-o-o"] * 6)
 LARGEST_GRID = ("\n" * 10).join(["o-o-o-o-o-o " + ". " * 14 + "o-o-o-o-o-o"] * 6)
 
+PIECES = 400  # A curved thread is measured as this many straight ones.
+
 
 def with_class(parent, name):
     return [element for element in parent.iter() if element.get("class") == name]
@@ -35,12 +38,32 @@ def with_class(parent, name):
 
 def points_along(path):
     x0, y0, x1, y1, x2, y2 = (float(word) for word in path.split() if word not in "MQ")
-    shares = [step / 1000 for step in range(1001)]
+    pieces = 1 if math.dist((x1, y1), ((x0 + x2) / 2, (y0 + y2) / 2)) < 0.1 else PIECES
+    shares = [step / pieces for step in range(pieces + 1)]
     return [
         tuple((1 - t) ** 2 * a + 2 * t * (1 - t) * b + t * t * c
               for a, b, c in [(x0, x1, x2), (y0, y1, y2)])
         for t in shares
     ]
+
+
+def distance_to_piece(point, start, end):
+    point, start, end = complex(*point), complex(*start), complex(*end)
+    share = min(max(((point - start) / (end - start)).real, 0), 1)
+    return abs(start + share * (end - start) - point)
+
+
+def distance(point, line):
+    return min(distance_to_piece(point, *piece) for piece in zip(line, line[1:]))
+
+
+def most_touching(line, others):
+    """Returns the largest share of the line whose color one other thread, with its edge, overlaps."""
+    if len(line) == 2:
+        line = [tuple(a + (b - a) * step / PIECES for a, b in zip(*line)) for step in range(PIECES)]
+    points = line[4::8]
+    counts = [sum(distance(point, other) < 3 + 4.5 for point in points) for other in others]
+    return max(counts, default=0) / len(points)
 
 
 def arguments_of(element, function):
@@ -56,8 +79,8 @@ def end_pointed_at(arrow, center, line):
     [degrees] = arguments_of(arrow, "rotate")
     tip = max(map(complex, outline[::2], outline[1::2]), key=abs)
     tip *= cmath.rect(1, math.radians(degrees))
-    at = min(range(len(line) - 1), key=lambda at: math.dist(center, line[at]))
-    turn = abs(math.degrees(cmath.phase(tip / (complex(*line[at + 1]) - complex(*line[at])))))
+    start, end = min(zip(line, line[1:]), key=lambda piece: distance_to_piece(center, *piece))
+    turn = abs(math.degrees(cmath.phase(tip / (complex(*end) - complex(*start)))))
     assert turn < 1 or turn > 179, f"an arrow points {turn:.0f} degrees off its thread"
     return line[-1] if turn < 1 else line[0]
 
@@ -81,17 +104,19 @@ def read_side(sheet, side):
     assert holes >= {line[end] for line in lines.values() for end in [0, -1]}
     for line in lines.values():
         for hole in holes - {line[0], line[-1]}:
-            assert all(math.dist(hole, point) > 12 for point in line), "a stitch runs over a hole"
+            assert distance(hole, line) > 15, "a stitch runs over a hole"
+        others = [other for other in lines.values() if other is not line]
+        assert most_touching(line, others) <= 1 / 3, "a stitch lies along another"
 
     numbers, arrows = dict.fromkeys(lines), {}
-    for badge in with_class(panel, "number"):
-        center = arguments_of(badge, "translate")
+    badges = with_class(panel, "number")
+    centers = [arguments_of(badge, "translate") for badge in badges]
+    assert all(math.dist(*pair) > 26 for pair in itertools.combinations(centers, 2)), "numbers touch"
+    for badge, center in zip(badges, centers):
         assert all(math.dist(center, hole) > 19.5 for hole in holes), "a number covers a hole"
-        touched = [
-            stitch for stitch, line in lines.items()
-            if any(math.dist(center, point) < 15 for point in line)
-        ]
+        touched = [stitch for stitch, line in lines.items() if distance(center, line) < 15]
         assert len(touched) == 1 and numbers[touched[0]] is None, "a number's stitch is unclear"
+        assert distance(center, lines[touched[0]]) < 0.5, "a number is off its stitch"
         numbers[touched[0]] = int(badge[-1].text)
         for arrow in badge.findall("{*}path"):
             x, y = end_pointed_at(arrow, center, lines[touched[0]])
