@@ -64,9 +64,33 @@ pub fn Curve.distance(self, point: Point) -> F64 {
   nearest
 }
 
-// The share of this curve that's within reach of the other, going by 48 points along it.
+// How far apart its ends are.
+pub fn Curve.span(self) -> F64 { @start.distance(@end) }
+
+pub fn Curve.ends_at(self, point: Point) -> Bool { @start == point or @end == point }
+
+pub fn Curve.shares_an_end(self, other: Curve) -> Bool {
+  @ends_at(other.start) or @ends_at(other.end)
+}
+
+// The top left and bottom right corners of a box that holds the curve, with a margin.
+fn Curve.bounds(self, margin: F64) -> (Point, Point) {
+  room = margin + @bow.abs()
+  (
+    Point { x: min(@start.x, @end.x) - room, y: min(@start.y, @end.y) - room },
+    Point { x: max(@start.x, @end.x) + room, y: max(@start.y, @end.y) + room },
+  )
+}
+
+const points_per_gap = 24.0
+
+// The share of this curve that's within reach of the other, going by points along it.
 pub fn Curve.share_near(self, other: Curve, reach: F64) -> F64 {
-  points = 48
+  ((low, high), (other_low, other_high)) = (@bounds(reach), other.bounds(0.0))
+  if high.x < other_low.x or other_high.x < low.x { return 0.0 }
+  if high.y < other_low.y or other_high.y < low.y { return 0.0 }
+
+  points = (points_per_gap * @span()).ceil().to_int() else panic("the cloth is small")
   var near = 0
   for point in 0..points {
     if other.distance(@at((F64(point) + 0.5) / F64(points))) < reach { near += 1 }

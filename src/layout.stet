@@ -105,9 +105,18 @@ pub fn threads(stitches: [Stitch], side: Side, corner: Hole, label_radius: F64) 
 
 const bows = [0.0, 0.15, -0.15, 0.32, -0.32, 0.45, -0.45, 0.7, -0.7, 1.0, -1.0]
 
-// A bowed thread tries to come this near to any other for no more than this share of either.
+// A bowed thread tries to come this near to another for no more than this share of either. Unless
+// they share a hole, it also tries to get past within this length.
 const thread_clearance = 0.1
 const fair_share_near = 0.25
+const fair_crossing = 0.6
+
+// How many times as much of the curve is near the other as would be fair.
+fn crowding(curve: Curve, other: Curve) -> F64 {
+  near = curve.share_near(other, thread_clearance)
+  crossing = if curve.shares_an_end(other) { 0.0 } else { near * curve.span() }
+  max(near / fair_share_near, crossing / fair_crossing)
+}
 
 // The straightest curve that keeps clear of the holes and the other threads, or else the clearest.
 // One that ran over a hole would seem to end there.
@@ -123,9 +132,7 @@ fn clear_curve(start: Point, end: Point, holes: [Point], others: [Curve]) -> Cur
     }
 
     for other in others {
-      near =
-        max(curve.share_near(other, thread_clearance), other.share_near(curve, thread_clearance))
-      if near > fair_share_near { clearness = min(clearness, fair_share_near / near) }
+      clearness = min(clearness, 1.0 / max(crowding(curve, other), crowding(other, curve)))
     }
 
     clearness

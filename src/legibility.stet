@@ -1,5 +1,5 @@
 // Judges whether a stitcher could read one side of the cloth, however it was laid out.
-import ./geometry { Point }
+import ./geometry { Curve, Point }
 import ./layout { Thread }
 
 // How far apart the centers of things have to be, in radii of a label. Each leaves a little cloth
@@ -14,6 +14,10 @@ const label_to_label = 2.3
 const max_share_touching = 1.0 / 3.0
 const thread_width = 0.75  // With its pale edges.
 
+// If a bowed thread runs with another for longer than this and then leaves it, there's no telling
+// whether they crossed. That doesn't matter if they come from the same hole.
+const max_crossing = 6.0
+
 pub fn is_legible(laid: [Thread], holes: [Point], label_radius: F64) -> Bool {
   laid.all(thread => {
     holes.all(hole => keeps_off_hole(thread, hole, label_radius))
@@ -24,13 +28,19 @@ pub fn is_legible(laid: [Thread], holes: [Point], label_radius: F64) -> Bool {
 }
 
 fn keeps_off_hole(thread: Thread, hole: Point, label_radius: F64) -> Bool {
-  is_own = hole == thread.curve.start or hole == thread.curve.end
-  (is_own or thread.curve.distance(hole) >= thread_to_hole * label_radius)
+  (thread.curve.ends_at(hole) or thread.curve.distance(hole) >= thread_to_hole * label_radius)
     and thread.label().distance(hole) >= label_to_hole * label_radius
 }
 
 fn keeps_off_thread(thread: Thread, other: Thread, label_radius: F64) -> Bool {
   other.curve.distance(thread.label()) >= label_to_thread * label_radius
     and other.label().distance(thread.label()) >= label_to_label * label_radius
-    and thread.curve.share_near(other.curve, thread_width * label_radius) <= max_share_touching
+    and is_easy_to_follow(thread.curve, other.curve, label_radius)
+}
+
+fn is_easy_to_follow(curve: Curve, other: Curve, label_radius: F64) -> Bool {
+  touching = curve.share_near(other, thread_width * label_radius)
+  is_plain = curve.shares_an_end(other) or (curve.bow == 0.0 and other.bow == 0.0)
+  touching <= max_share_touching
+    and (is_plain or touching * curve.span() <= max_crossing * label_radius)
 }

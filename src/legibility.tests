@@ -1,5 +1,4 @@
 import ./cloth { Stitch }
-import ./geometry { Curve }
 import ./samples
 
 // A straight thread between two holes, each given as its row and column.
@@ -40,4 +39,12 @@ test "two threads may not lie along each other, though their numbers and holes a
   level = thread_at((0, 0), (0, 2), 0.85)
   expect can_read([straight, Thread { ..level, curve: Curve { ..level.curve, bow: 0.32 } }])
   expect not can_read([straight, Thread { ..level, curve: Curve { ..level.curve, bow: -0.32 } }])
+}
+
+test "a bowed thread may cross another, but not merge with it and part again" {
+  (upper, lower) = (thread_at((0, 0), (0, 6), 0.15), thread_at((1, 0), (1, 6), 0.85))
+  bowed = Thread { ..upper, curve: Curve { ..upper.curve, bow: -0.97 } }
+  expect can_read([bowed, thread_at((0, 3), (2, 3), 0.2)])
+  expect bowed.curve.share_near(lower.curve, 0.075) < max_share_touching
+  expect not can_read([bowed, lower])
 }
