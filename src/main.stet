@@ -2,7 +2,6 @@
 import cli
 import io
 import ./chart
-import ./puzzle
 import ./sheet
 
 // Makes a one-thread puzzle from a chart of front stitches.
@@ -20,26 +19,26 @@ fn read_chart(file: cli.FileOrDash) -> Text {
   reader.read_all().utf8_lossy()
 }
 
-fn save_sheets(folder: Path, puzzle_svg: Str, key_svg: Str) {
+fn save_sheets(folder: Path, sheets: sheet.Sheets) {
   io.make_folders(folder)
 
   // The old key goes first, so that a run that's cut short can't leave it beside a new puzzle.
   io.remove("{folder}/key.svg")
-  io.save("{folder}/puzzle.svg", puzzle_svg)
-  io.save("{folder}/key.svg", key_svg)
+  io.save("{folder}/puzzle.svg", sheets.puzzle_svg)
+  io.save("{folder}/key.svg", sheets.key_svg)
 }
 
 fn main() -> u8 {
   options = cli.read<Options>("one-thread") catch e { return cli.report(e) }
   text = read_chart(options.chart) catch e { return io.report(2, "one-thread: {e}") }
   design = chart.parse(text) catch e { return io.report(1, "one-thread: {e}") }
-  made = puzzle.make(design, options.seed)
-  puzzle_svg = sheet.puzzle_sheet(made, options.title)
-  key_svg = sheet.key_sheet(made, options.title)
-  save_sheets(options.folder.path(), puzzle_svg, key_svg) catch e {
-    return io.report(3, "one-thread: {e}")
+  sheets = sheet.make(design, options.seed, options.title) catch e {
+    return io.report(1, "one-thread: {e}")
   }
 
+  save_sheets(options.folder.path(), sheets) catch e { return io.report(3, "one-thread: {e}") }
+
+  made = sheets.made
   Console.print(
     "Saved puzzle.svg and key.svg: {made.stitches.size} stitches, {made.hints.size} numbered."
   )

@@ -12,9 +12,9 @@ test "it saves a puzzle and its key" with scenarios {
     source = each("dashes.txt", "-")
     expect run_command("{source} sheets --title Dashes --seed 7", input: dashes)
       == CommandResult { stdout: "Saved puzzle.svg and key.svg: 5 stitches, 1 numbered.\n" }
-    made = puzzle.make(chart.parse(dashes), 7)
-    expect read_file("sheets/puzzle.svg") == sheet.puzzle_sheet(made, "Dashes")
-    expect read_file("sheets/key.svg") == sheet.key_sheet(made, "Dashes")
+    sheets = sheet.make(chart.parse(dashes), 7, "Dashes")
+    expect read_file("sheets/puzzle.svg") == sheets.puzzle_svg
+    expect read_file("sheets/key.svg") == sheets.key_svg
   })
 }
 

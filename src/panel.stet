@@ -10,33 +10,62 @@ const min_hem = 56
 const caption_height = 36
 const label_radius = 12
 const min_hole_gap = 88
-const max_hole_gap = 320
+pub const max_hole_gap = 320
 const usual_grid_size = 528
 
-// What the two sides share, so that they're drawn to one scale.
+// The two sides, laid out to one scale.
 pub type Panel {
-  corner: Hole,
-  stitches: List<Stitch>,
+  pub readonly corner: Hole,
+  pub readonly stitches: List<Stitch>,
+  front: List<Thread>,
+  back: List<Thread>,
   hole_gap: Int,
-  hem: Int = min_hem,  // From the outer holes to the cloth's edge.
+  hem: Int,  // From the outer holes to the cloth's edge.
+}
+  claim layout.shows_side(@front, @stitches, :front, @corner)
+  claim layout.shows_side(@back, @stitches, :back, @corner)
+  claim can_be_read(@front, @stitches, :front, @corner, @hole_gap)
+  claim can_be_read(@back, @stitches, :back, @corner, @hole_gap)
+
+// A small grid is spread out to fill the page, and a crowded one until it can be read. Returns none
+// if it's still crowded at the widest gap.
+pub fn Panel.new(corner: Hole, stitches: [Stitch], widest_gap: Int = max_hole_gap) -> Panel? {
+  require widest_gap >= min_hole_gap
+  claim if result is some(panel) { panel.corner == corner and panel.stitches == stitches }
+
+  filling_gap = usual_grid_size / Int(max(corner.row, corner.column))
+  var hole_gap = filling_gap.clamp(min_hole_gap, widest_gap)
+  loop {
+    front = layout.threads(stitches, :front, corner, in_gaps(label_radius, hole_gap))
+    back = layout.threads(stitches, :back, corner, in_gaps(label_radius, hole_gap))
+    if can_be_read(front, stitches, :front, corner, hole_gap)
+        and can_be_read(back, stitches, :back, corner, hole_gap) {
+      return Panel { corner, stitches, hem: hem_for(front + back, hole_gap), front, back, hole_gap }
+    }
+
+    if hole_gap == widest_gap { return none }
+    hole_gap = min(hole_gap * 9 / 8, widest_gap)
+  }
 }
 
-// A small grid is spread out to fill the page, and a crowded one until it can be read.
-pub fn Panel.new(corner: Hole, stitches: [Stitch]) -> Panel {
-  filling_gap = usual_grid_size / Int(max(corner.row, corner.column))
-  var panel = Panel { corner, stitches, hole_gap: filling_gap.clamp(min_hole_gap, max_hole_gap) }
-  while panel.hole_gap < max_hole_gap and not panel.is_legible() {
-    panel.hole_gap = min(panel.hole_gap * 9 / 8, max_hole_gap)
-  }
+fn can_be_read(
+  laid: [Thread],
+  stitches: [Stitch],
+  side: Side,
+  corner: Hole,
+  hole_gap: Int,
+) -> Bool {
+  holes = layout.holes_in_use(stitches, side, corner)
+  legibility.is_legible(laid, holes, in_gaps(label_radius, hole_gap))
+}
 
-  // A bowed thread may swing out past the outer holes.
-  for thread in panel.threads(:back) {
-    swing =
-      (thread.curve.bow.abs() * F64(panel.hole_gap)).ceil().to_int() else panic("bows are small")
-    panel.hem = max(panel.hem, min_hem + swing)
-  }
+fn in_gaps(pixels: Int, hole_gap: Int) -> F64 { F64(pixels) / F64(hole_gap) }
 
-  panel
+// A bowed thread may swing out past the outer holes.
+fn hem_for(threads: [Thread], hole_gap: Int) -> Int {
+  var swing = 0.0
+  for thread in threads { swing = max(swing, thread.curve.bow.abs() * F64(hole_gap)) }
+  min_hem + (swing.ceil().to_int() else panic("bows are small"))
 }
 
 pub fn Panel.width(self) -> Int { Int(@corner.column) * @hole_gap + 2 * @hem }
@@ -44,17 +73,14 @@ pub fn Panel.height(self) -> Int { caption_height + Int(@corner.row) * @hole_gap
 
 fn Panel.pixels(self, gaps: F64) -> Text { (gaps * F64(@hole_gap)).to_fixed(1) }
 fn Panel.pair(self, point: Point) -> Text { "{@pixels(point.x)} {@pixels(point.y)}" }
-fn Panel.gaps(self, pixels: Int) -> F64 { F64(pixels) / F64(@hole_gap) }
 
-fn Panel.threads(self, side: Side) -> List<Thread> {
-  layout.threads(@stitches, side, @corner, @gaps(label_radius))
-}
+fn Panel.threads(self, side: Side) -> [Thread] {
+  claim layout.shows_side(result, @stitches, side, @corner)
 
-fn Panel.is_legible(self) -> Bool {
-  Side.all.all(side => {
-    holes = layout.holes_in_use(@stitches, side, @corner)
-    legibility.is_legible(@threads(side), holes, @gaps(label_radius))
-  })
+  match side {
+    :front => @front
+    :back => @back
+  }
 }
 
 pub table thread_color(side: Side) -> Str {

@@ -1,6 +1,7 @@
 // Puts the two sides of the cloth on a page, as an SVG file.
 import markup
-import ./cloth { Stitch }
+import random
+import ./cloth { Design, Stitch }
 import ./panel { Label, Panel }
 import ./puzzle { Puzzle }
 
@@ -12,7 +13,43 @@ const line_height = 28
 const min_text_width = 900
 const list_column_width = 200
 
-pub fn puzzle_sheet(made: Puzzle, title: Str) -> Text {
+pub type Sheets {
+  pub readonly made: Puzzle,
+  pub readonly puzzle_svg: Text,
+  pub readonly key_svg: Text,
+}
+
+pub type TooCrowded {}
+
+const max_backs = 8
+
+pub TooCrowded is Shown {
+  fn text(self) -> LogLine {
+    "the stitches are too crowded to read, with each of {max_backs} backs: try another --seed or a simpler design"
+  }
+}
+
+// Makes a puzzle that can be drawn clearly, and draws it. A crowded back is dropped for another.
+pub fn make(design: Design, seed: Int, title: Str, widest_gap: Int = panel.max_hole_gap) -> Sheets {
+  claim if succeeds { puzzle.is_completion(result.made.stitches, design) }
+
+  var next_seed = seed, rng = random.new(seed)
+  for _ in 0..max_backs {
+    made = puzzle.make(design, next_seed)
+    if Panel(made.corner, made.stitches, widest_gap) is some(sides) {
+      (puzzle_svg, key_svg) = (puzzle_sheet(made, sides, title), key_sheet(made, sides, title))
+      return Sheets { made, puzzle_svg, key_svg }
+    }
+
+    next_seed = rng.below(Int.max_value())
+  }
+
+  fail TooCrowded {}
+}
+
+fn puzzle_sheet(made: Puzzle, sides: Panel, title: Str) -> Text {
+  proved require sides.stitches == made.stitches, sides.corner == made.corner
+
   count = made.stitches.size
   labels = Map.of(made.hints, hint => (made.stitches[hint.stitch], Label { number: hint.step + 1 }))
   rules: List<Text> = [
@@ -23,14 +60,12 @@ pub fn puzzle_sheet(made: Puzzle, title: Str) -> Text {
   ]
   var lines = List<Html>()
   for at, rule in rules { lines.push("<text y='{at * line_height}'>{rule}</text>\n") }
-  page(Panel(made.corner, made.stitches), title, labels, Footer {
-    lines,
-    height: rules.size * line_height,
-  })
+  page(sides, title, labels, Footer { lines, height: rules.size * line_height })
 }
 
-pub fn key_sheet(made: Puzzle, title: Str) -> Text {
-  sides = Panel(made.corner, made.stitches)
+fn key_sheet(made: Puzzle, sides: Panel, title: Str) -> Text {
+  proved require sides.stitches == made.stitches, sides.corner == made.corner
+
   rows = made.key.size.ceil_div(content_width(sides) / list_column_width)
   var labels = Map<Stitch, Label>(), lines = List<Html>()
   for step, pass in made.key {

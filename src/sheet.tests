@@ -1,27 +1,26 @@
 import ./chart
+import ./samples
 
-fn running_stitch() -> Puzzle { puzzle.make(chart.parse("o-o o-o . . ."), 1) }
+fn running_stitch(title: Str) -> Sheets { make(chart.parse("o-o o-o . . ."), 1, title) }
 
 test "the puzzle shows every stitch, and only the hints' numbers" {
-  svg = puzzle_sheet(running_stitch(), "Dashes")
+  svg = running_stitch("Dashes").puzzle_svg
   expect svg.count(`class="stitch"`) == 3
   expect svg.count(`class="number"`) == 1
 }
 
 test "a back stitch near the front's left edge is drawn near the right" {
-  (front, some(back)) =
-    puzzle_sheet(running_stitch(), "").cut_text(`class="back"`) else panic("no back")
+  (front, some(back)) = running_stitch("").puzzle_svg.cut_text(`class="back"`) else panic("no back")
   expect front.contains("M 0.0 0.0 Q 44.0 0.0 88.0 0.0")
   expect back.contains("M 440.0 0.0 Q 396.0 0.0 352.0 0.0")
 }
 
 test "a title can't add markup" {
-  expect puzzle_sheet(running_stitch(), "<Pins & needles>").contains("&lt;Pins &amp; needles&gt;")
+  expect running_stitch("<Pins & needles>").puzzle_svg.contains("&lt;Pins &amp; needles&gt;")
 }
 
 test "the key numbers every stitch, and lists them in order" {
-  made = running_stitch()
-  svg = key_sheet(made, "Dashes")
+  Sheets { made, key_svg: svg, .. } = running_stitch("Dashes")
   expect svg.count(`class="number"`) == 3
   steps = svg.split_text(`class="step"`).list()
   expect steps.size == 4
@@ -29,4 +28,24 @@ test "the key numbers every stitch, and lists them in order" {
     expect steps[at + 1].contains(">{at + 1}<") and steps[at + 1].contains(">{side}<")
     expect steps[at + 1].contains("{made.key[at].from.name()} → {made.key[at].to.name()}")
   }
+}
+
+// A program that found everything too crowded would keep its claims.
+test "any chart gets its sheets" (chart_seed: Int, seed: Int) {
+  drawn = samples.drawing(chart_seed, 10)
+  sheets = make(chart.parse(drawn.chart), seed, "")
+  expect sheets.puzzle_svg.count(`class="stitch"`) == 2 * drawn.stitches.size - 1
+}
+
+// No chart is known to be crowded at the real widest gap, so these two tests allow less.
+test "a back that's too crowded is dropped for another" {
+  design = chart.parse("o o o\n|X|X|\no o o")
+  first = puzzle.make(design, 6).stitches
+  expect make(design, 6, "").made.stitches == first
+  expect Panel(design.corner, first, widest_gap: 88) is none
+  expect make(design, 6, "", widest_gap: 88).made.stitches != first
+}
+
+test "a design that's too crowded with any back gets no sheets" {
+  expect make(chart.parse("o-o\n|X|\no-o"), 1, "", widest_gap: 88) fails TooCrowded {}
 }
