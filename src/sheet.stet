@@ -47,11 +47,39 @@ pub fn make(design: Design, seed: Int, title: Str, widest_gap: Int = panel.max_h
   fail TooCrowded {}
 }
 
+// The puzzle numbers just the hints' stitches, as the key does, and has no arrows.
+fn puzzle_labels(made: Puzzle) -> Map<Stitch, Label> {
+  claim every hint in made.hints {
+    result.get(made.stitches[hint.stitch]) is some(label) and label.number == hint.step + 1
+  }
+
+  claim every stitch, label in result {
+    label.toward is none and any hint in made.hints { made.stitches[hint.stitch] == stitch }
+  }
+
+  Map.of(made.hints, hint => (made.stitches[hint.stitch], Label { number: hint.step + 1 }))
+}
+
+// The key numbers every stitch in order, with an arrow to the hole where the needle goes next.
+fn key_labels(made: Puzzle) -> Map<Stitch, Label> {
+  claim every step, pass in made.key {
+    result.get(made.stitches[pass.stitch]) is some(label)
+      and label.number == step + 1
+      and label.toward == pass.to
+  }
+
+  var labels = Map<Stitch, Label>()
+  for step, pass in made.key {
+    labels[made.stitches[pass.stitch]] = Label { number: step + 1, toward: pass.to }
+  }
+
+  labels
+}
+
 fn puzzle_sheet(made: Puzzle, sides: Panel, title: Str) -> Text {
   proved require sides.stitches == made.stitches, sides.corner == made.corner
 
   count = made.stitches.size
-  labels = Map.of(made.hints, hint => (made.stitches[hint.stitch], Label { number: hint.step + 1 }))
   rules: List<Text> = [
     "One thread sewed all {count} stitches, each just once. Number them from 1 to {count}. Only one route fits.",
     "A stitch runs from one dark hole to the next. There the needle goes through to the other side,",
@@ -60,17 +88,16 @@ fn puzzle_sheet(made: Puzzle, sides: Panel, title: Str) -> Text {
   ]
   var lines = List<Html>()
   for at, rule in rules { lines.push("<text y='{at * line_height}'>{rule}</text>\n") }
-  page(sides, title, labels, Footer { lines, height: rules.size * line_height })
+  page(sides, title, puzzle_labels(made), Footer { lines, height: rules.size * line_height })
 }
 
 fn key_sheet(made: Puzzle, sides: Panel, title: Str) -> Text {
   proved require sides.stitches == made.stitches, sides.corner == made.corner
 
   rows = made.key.size.ceil_div(content_width(sides) / list_column_width)
-  var labels = Map<Stitch, Label>(), lines = List<Html>()
+  var lines = List<Html>()
   for step, pass in made.key {
     (stitch, number) = (made.stitches[pass.stitch], step + 1)
-    labels[stitch] = Label { number, toward: pass.to }
     (x, y) = (step / rows * list_column_width, step % rows * line_height)
     lines.push("""
       <g class="step" transform="translate({x} {y})">
@@ -81,7 +108,7 @@ fn key_sheet(made: Puzzle, sides: Panel, title: Str) -> Text {
       """)
   }
 
-  page(sides, "{title}: the key", labels, Footer { lines, height: rows * line_height })
+  page(sides, "{title}: the key", key_labels(made), Footer { lines, height: rows * line_height })
 }
 
 // What goes under the cloth. Its first baseline is at the origin.
