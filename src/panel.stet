@@ -27,9 +27,29 @@ pub type Panel {
   claim can_be_read(@front, @stitches, :front, @corner, @hole_gap)
   claim can_be_read(@back, @stitches, :back, @corner, @hole_gap)
 
-// A small grid is spread out to fill the page, and a crowded one until it can be read. Returns none
-// if it's still crowded at the widest gap.
+// Returns none if the stitches are too crowded to read, even at the widest gap.
 pub fn Panel.new(corner: Hole, stitches: [Stitch], widest_gap: Int = max_hole_gap) -> Panel? {
+  claim if result is some(panel) {
+    panel.corner == corner and is_permutation(panel.stitches, stitches)
+  }
+
+  spread_out(corner, in_reading_order(stitches), widest_gap)
+}
+
+// Nothing that's drawn from a panel can tell in what order its stitches were sewn.
+pub proof fn order_is_forgotten(corner: Hole, one: [Stitch], other: [Stitch], widest_gap: Int) {
+  require is_permutation(one, other), widest_gap >= min_hole_gap
+  claim identical(Panel(corner, one, widest_gap), Panel(corner, other, widest_gap))
+
+  prove in_reading_order(one) == in_reading_order(other)
+}
+
+fn in_reading_order(stitches: [Stitch]) -> List<Stitch> {
+  stitches.sorted_by(stitch => (stitch.first, stitch.last, stitch.side is :back))
+}
+
+// A small grid is spread out to fill the page, and a crowded one until it can be read.
+fn spread_out(corner: Hole, stitches: [Stitch], widest_gap: Int) -> Panel? {
   require widest_gap >= min_hole_gap
   claim if result is some(panel) { panel.corner == corner and panel.stitches == stitches }
 

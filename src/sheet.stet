@@ -77,7 +77,7 @@ fn key_labels(made: Puzzle) -> Map<Stitch, Label> {
 }
 
 fn puzzle_sheet(made: Puzzle, sides: Panel, title: Str) -> Text {
-  proved require sides.stitches == made.stitches, sides.corner == made.corner
+  proved require is_permutation(sides.stitches, made.stitches), sides.corner == made.corner
 
   count = made.stitches.size
   rules: List<Text> = [
@@ -92,7 +92,7 @@ fn puzzle_sheet(made: Puzzle, sides: Panel, title: Str) -> Text {
 }
 
 fn key_sheet(made: Puzzle, sides: Panel, title: Str) -> Text {
-  proved require sides.stitches == made.stitches, sides.corner == made.corner
+  proved require is_permutation(sides.stitches, made.stitches), sides.corner == made.corner
 
   rows = made.key.size.ceil_div(content_width(sides) / list_column_width)
   var lines = List<Html>()
