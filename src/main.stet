@@ -21,6 +21,7 @@ fn read_chart(file: cli.FileOrDash) -> Text {
 
 fn save_sheets(folder: Path, sheets: sheet.Sheets) {
   io.make_folders(folder)
+  _lock = io.lock("{folder}/")
 
   // The old key goes first, so that a run that's cut short can't leave it beside a new puzzle.
   io.remove("{folder}/key.svg")

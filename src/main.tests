@@ -1,5 +1,5 @@
 // These tests run the real main on a simulated machine.
-import server/scenarios { CommandResult, read_file, run_command }
+import server/scenarios { CommandResult, check_concurrent, read_file, run_command }
 
 const dashes = "o-o o-o o-o\n"
 
@@ -40,5 +40,20 @@ test "a file that can't be read or saved has its own exit code" with scenarios {
 
     expect run_command("dashes.txt dashes.txt").exit_code == 3
     expect read_file("dashes.txt") == dashes
+  })
+}
+
+test "two runs at once can't leave one's puzzle beside the other's key" with scenarios {
+  with_tool(() => check_concurrent("dashes.txt sheets", "- sheets", second_input: "o-o o-o"))
+}
+
+test "a run that's cut short can't leave a key beside another puzzle" with scenarios {
+  pairs = [dashes, "o-o o-o"].map(text => sheet.make(chart.parse(text), 1, "T"))
+  with_tool(() => {
+    expect run_command("- sheets --title T", input: "o-o o-o").exit_code == 0
+    finished = simulate(() => run_command("dashes.txt sheets --title T").exit_code == 0)
+    (saved, key) = (read_file("sheets/puzzle.svg"), read_file("sheets/key.svg"))
+    expect pairs.any(pair => saved == pair.puzzle_svg and (key is none or key == pair.key_svg))
+    expect not finished or key == pairs[0].key_svg
   })
 }
