@@ -4,6 +4,7 @@ import cmath
 import itertools
 import math
 import os
+import random
 import subprocess
 import xml.etree.ElementTree as ElementTree
 
@@ -25,6 +26,7 @@ o o-----------------------------o o-------o-o o-o-o
 | |                                             |
 o-o-o-------------------------------------------o-o
 """[1:]
+FAR_DASHES = "    o-o         o-----o-----o"
 CROSSES = "o o o\n X X\no o o\n X X\no o o"
 LARGEST_LATTICE = "\n| | | | | |\n".join(["o-o-o-o-o-o"] * 6)
 LARGEST_GRID = ("\n" * 10).join(["o-o-o-o-o-o " + ". " * 14 + "o-o-o-o-o-o"] * 6)
@@ -57,13 +59,14 @@ def distance(point, line):
     return min(distance_to_piece(point, *piece) for piece in zip(line, line[1:]))
 
 
-def most_touching(line, others):
-    """Returns the largest share of the line whose color one other thread, with its edge, overlaps."""
+def shares_touching(line, others):
+    """Returns, for each other thread, the share of the line whose color it or its edge overlaps."""
     if len(line) == 2:
         line = [tuple(a + (b - a) * step / PIECES for a, b in zip(*line)) for step in range(PIECES)]
     points = line[4::8]
-    counts = [sum(distance(point, other) < 3 + 4.5 for point in points) for other in others]
-    return max(counts, default=0) / len(points)
+    coarse = [other[:-1:10] + other[-1:] for other in others]
+    counts = [sum(distance(point, other) < 3 + 4.5 for point in points) for other in coarse]
+    return [count / len(points) for count in counts]
 
 
 def arguments_of(element, function):
@@ -85,6 +88,18 @@ def end_pointed_at(arrow, center, line):
     return line[-1] if turn < 1 else line[0]
 
 
+def assert_threads_are_clear(lines, holes):
+    for line in lines:
+        for hole in holes - {line[0], line[-1]}:
+            assert distance(hole, line) > 15, "a stitch runs over a hole"
+        others = [other for other in lines if other is not line]
+        for other, share in zip(others, shares_touching(line, others)):
+            assert share <= 1 / 3, "a stitch lies along another"
+            is_bowed = len(line) > 2 or len(other) > 2
+            if is_bowed and not {line[0], line[-1]} & {other[0], other[-1]}:
+                assert share * math.dist(line[0], line[-1]) < 100, "two stitches merge and part"
+
+
 def read_side(sheet, side):
     """Returns the side's stitches, each with its number or None, and the holes that arrows lead to."""
     [panel] = with_class(sheet, side)
@@ -93,20 +108,24 @@ def read_side(sheet, side):
     assert [columns[x] for x in sorted(columns)] == sorted(columns.values(), reverse=side == "back")
     assert [int(rows[y]) for y in sorted(rows)] == list(range(1, len(rows) + 1))
 
+    [frame] = [group for group in sheet if panel in group]
+    cloth = {name: float(frame.find("{*}rect").get(name)) for name in ["y", "width", "height"]}
+    left, top = arguments_of(panel, "translate")
+
     lines = {}
     for group in with_class(panel, "stitch"):
         line = points_along(group[0].get("d"))
         stitch = (side, frozenset(columns[x] + rows[y] for x, y in [line[0], line[-1]]))
         assert stitch not in lines, "a stitch hides another"
+        assert all(
+            13 < left + x < cloth["width"] - 13 and 13 < top + y - cloth["y"] < cloth["height"] - 13
+            for x, y in line
+        ), "a stitch leaves the cloth"
         lines[stitch] = line
 
     holes = {(float(dot.get("cx")), float(dot.get("cy"))) for dot in panel.findall(".//*[@r='6.5']")}
     assert holes >= {line[end] for line in lines.values() for end in [0, -1]}
-    for line in lines.values():
-        for hole in holes - {line[0], line[-1]}:
-            assert distance(hole, line) > 15, "a stitch runs over a hole"
-        others = [other for other in lines.values() if other is not line]
-        assert most_touching(line, others) <= 1 / 3, "a stitch lies along another"
+    assert_threads_are_clear(list(lines.values()), holes)
 
     numbers, arrows = dict.fromkeys(lines), {}
     badges = with_class(panel, "number")
@@ -170,16 +189,57 @@ def make_puzzle(chart, seed):
     return puzzle
 
 
+def random_chart(rng):
+    """Returns a chart, and the stitches that were drawn on it. Narrow grids force bowed threads."""
+    rows, columns = rng.choice([(1, 26), (26, 1), (2, 26), (2, 6), (3, 3), (5, 5), (26, 26)])
+    wanted, longest = rng.randint(3, 20), rng.choice([1, 3, 25])
+    marks, stitches = {}, set()
+    for _ in range(2000):
+        row, column, length = rng.randrange(rows), rng.randrange(columns), rng.randint(1, longest)
+        mark, down, right = rng.choice([("-", 0, 1), ("|", 1, 0), ("/", -1, 1), ("\\", 1, 1)])
+        ends = [(row, column), (row + length * down, column + length * right)]
+        if len(stitches) == wanted or not (0 <= ends[1][0] < rows and ends[1][1] < columns):
+            continue
+        run = "o" + mark * (2 * length - 1) + "o"
+        places = [(2 * row + step * down, 2 * column + step * right) for step in range(len(run))]
+        both = [marks.get(place, "") + new for place, new in zip(places, run)]
+        merged = [{"oo": "o", "/\\": "X", "\\/": "X"}.get(pair, pair) for pair in both]
+        if all(len(cell) == 1 for cell in merged):
+            marks.update(zip(places, merged))
+            stitches.add(frozenset(f"{chr(ord('A') + x)}{y + 1}" for y, x in ends))
+
+    lines = ["".join(marks.get((y, x), " ") for x in range(2 * columns)) for y in range(2 * rows)]
+    return ("\n".join(lines), stitches) if len(stitches) >= 2 else random_chart(rng)
+
+
+def front_of(puzzle):
+    return {ends for side, ends in puzzle if side == "front"}
+
+
+def assert_fair(puzzle):
+    assert count_routes(puzzle) == 1
+    for stitch, number in puzzle.items():
+        assert number is None or count_routes(puzzle | {stitch: None}) > 1
+
+
 def main():
-    front = {"-".join(sorted(ends)) for side, ends in make_puzzle(FLAG, 1) if side == "front"}
+    front = {"-".join(sorted(ends)) for ends in front_of(make_puzzle(FLAG, 1))}
     assert front == set("A1-D1 A1-A3 A1-B2 C2-D1 B2-C2 C2-D3 A3-D3 A3-A4 D4-E4".split())
 
     for chart in [FLAG, SPLIT_LINE, LONG_DASH, TWO_ROWS, CROSSES]:
         for seed in [1, 2, 3]:
-            puzzle = make_puzzle(chart, seed)
-            assert count_routes(puzzle) == 1
-            for stitch, number in puzzle.items():
-                assert number is None or count_routes(puzzle | {stitch: None}) > 1
+            assert_fair(make_puzzle(chart, seed))
+
+    assert_fair(make_puzzle(TWO_ROWS, 902))  # A thread could be bowed along another here.
+    assert_fair(make_puzzle(FAR_DASHES, 397))  # And two bowed threads could merge here.
+
+    for seed in range(100):
+        chart, stitches = random_chart(random.Random(seed))
+        print(f"Random chart {seed}:", end=" ", flush=True)
+        puzzle = make_puzzle(chart, seed)
+        assert front_of(puzzle) == stitches
+        if len(stitches) <= 10:  # Counting routes takes too long on more.
+            assert_fair(puzzle)
 
     for chart in [LARGEST_LATTICE, LARGEST_GRID]:
         assert len(make_puzzle(chart, 1)) == 119
