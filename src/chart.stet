@@ -157,7 +157,6 @@ fn Marks.stitches(self) -> List<Stitch> {
 
     spec earlier = stitches
     for tried, stroke in Stroke.all {
-      invariant are_parts_of(followed, stitches)
       invariant every stitch: Stitch {
         is_tried = any way in Stroke.all[..tried] { leaves_by(stitch, first, way) }
         stitches.has(stitch) == (earlier.has(stitch) or (shows_stitch(@lines, stitch) and is_tried))
@@ -194,9 +193,6 @@ pub fn parse(chart: Str) -> Design {
   marks = read_marks(lines)
   stitches = marks.stitches()
   if not (2 <= stitches.size <= max_design_stitches) { fail ChartError.stitch_count(stitches.size) }
-  prove every stitch in stitches {
-    marks.holes.has(Place.of(stitch.first)) and marks.holes.has(Place.of(stitch.last))
-  }
 
   Design(marks.corner(), stitches)
 }

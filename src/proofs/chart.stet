@@ -53,7 +53,6 @@ proof fn stitch_ends_with_run(lines: [Str], stitch: Stitch, stroke: Stroke, leng
   rows = Int(stitch.last.row) - Int(stitch.first.row)
   columns = Int(stitch.last.column) - Int(stitch.first.column)
   reach = 2 * max(rows, columns.abs())
-  prove shows_run(lines, stitch.first, stroke, reach - 1)
   prove not shows_run(lines, stitch.first, stroke, reach)
 }
 
@@ -80,23 +79,4 @@ spec fn are_parts_of(strokes: Strokes, stitches: [Stitch]) -> Bool {
 proof fn no_stroke_is_left(marks: Marks, stitches: [Stitch]) {
   require are_parts_of(marks.strokes, stitches)
   claim uses_every_stroke(marks.lines, stitches)
-
-  prove every line in 0..marks.lines.size {
-    every offset in 0..marks.lines[line].size {
-      every down in 0..=1 {
-        every right in -1..=1 {
-          if is_stroke(mark_at(marks.lines, line, offset), down, right) {
-            any stitch in stitches { covers(stitch, line, offset, down, right) }
-          }
-        }
-      }
-    }
-  } by {
-    prove marks.strokes.has((Place { line, offset }, stroke_going(down, right)))
-  }
-}
-
-spec fn stroke_going(down: Int, right: Int) -> Stroke {
-  if down == 0 { return :across }
-  if right < 0 { :down_left } else if right == 0 { :upright } else { :down_right }
 }

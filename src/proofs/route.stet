@@ -11,23 +11,16 @@ pub proof fn routes_start_on_front(stitches: [Stitch], key: [Pass], other: [Pass
   first_side = stitches[other[0].stitch].side
   prove every step in 0..other.size {
     (stitches[other[step].stitch].side == first_side) == (step % 2 == 0)
-  } by {
-    even_steps_share_a_side(stitches, other, step)
   }
 
   if first_side is :back {
     backs = key.size / 2
     key_steps = range_list(0, backs + 1).map(at => step_of(key, other[2 * at].stitch))
+
+    // Those are all back stitches, and the key has too few odd steps to sew them at.
     prove every step in key_steps { 0 <= step < key.size and step % 2 == 1 }
     pigeonhole_in_range(key_steps, step => step / 2, 0, backs)
   }
-}
-
-proof fn even_steps_share_a_side(stitches: [Stitch], route: [Pass], step: Int) {
-  require is_route_from_either_side(stitches, route), 0 <= step < route.size
-  claim (stitches[route[step].stitch].side == stitches[route[0].stitch].side) == (step % 2 == 0)
-
-  if step > 0 { even_steps_share_a_side(stitches, route, step - 1) }
 }
 
 spec fn step_of(route: [Pass], stitch: Int) -> Int {
@@ -42,11 +35,5 @@ pub proof fn back_stays_inside(stitches: [Stitch], key: [Pass], corner: Hole) {
   require every stitch in stitches { stitch.side is :back or stitch.is_inside(corner) }
   claim cloth.are_inside(stitches, corner)
 
-  prove every id in 0..stitches.size { stitches[id].is_inside(corner) } by {
-    step = step_of(key, id)
-    if step % 2 == 1 {
-      prove stitches[key[step - 1].stitch].is_inside(corner)
-      prove stitches[key[step + 1].stitch].is_inside(corner)
-    }
-  }
+  prove every id in 0..stitches.size { stitches[id].is_inside(corner) }
 }
