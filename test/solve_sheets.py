@@ -100,6 +100,25 @@ def assert_threads_are_clear(lines, holes):
                 assert share * math.dist(line[0], line[-1]) < 100, "two stitches merge and part"
 
 
+def place_on_page(sheet, side):
+    """Returns where the side's origin and its cloth's edges are. It may only have been moved there,
+    since to flip or turn it would undo the mirroring."""
+    [panel] = with_class(sheet, side)
+    [frame] = [group for group in sheet if panel in group]
+    x, y = arguments_of(frame, "translate")
+    across, down = arguments_of(panel, "translate")
+    top, width, height = (float(frame.find("{*}rect").get(name)) for name in ["y", "width", "height"])
+    return (x + across, y + down), (x, y + top, x + width, y + top + height)
+
+
+def assert_both_sides_show(sheet):
+    _, (left, top, front_right, front_bottom) = place_on_page(sheet, "front")
+    _, (back_left, back_top, right, bottom) = place_on_page(sheet, "back")
+    _, _, width, height = map(float, sheet.get("viewBox").split())
+    assert back_left > front_right or back_top > front_bottom, "the back covers the front"
+    assert 0 < left and 0 < top and right < width and bottom < height, "a side leaves the page"
+
+
 def read_side(sheet, side):
     """Returns the side's stitches, each with its number or None, and the holes that arrows lead to."""
     [panel] = with_class(sheet, side)
@@ -108,17 +127,14 @@ def read_side(sheet, side):
     assert [columns[x] for x in sorted(columns)] == sorted(columns.values(), reverse=side == "back")
     assert [int(rows[y]) for y in sorted(rows)] == list(range(1, len(rows) + 1))
 
-    [frame] = [group for group in sheet if panel in group]
-    cloth = {name: float(frame.find("{*}rect").get(name)) for name in ["y", "width", "height"]}
-    left, top = arguments_of(panel, "translate")
-
+    (origin_x, origin_y), (left, top, right, bottom) = place_on_page(sheet, side)
     lines = {}
     for group in with_class(panel, "stitch"):
         line = points_along(group[0].get("d"))
         stitch = (side, frozenset(columns[x] + rows[y] for x, y in [line[0], line[-1]]))
         assert stitch not in lines, "a stitch hides another"
         assert all(
-            13 < left + x < cloth["width"] - 13 and 13 < top + y - cloth["y"] < cloth["height"] - 13
+            left + 13 < origin_x + x < right - 13 and top + 13 < origin_y + y < bottom - 13
             for x, y in line
         ), "a stitch leaves the cloth"
         lines[stitch] = line
@@ -145,6 +161,7 @@ def read_side(sheet, side):
 
 def read_sheet(path):
     sheet = ElementTree.parse(path).getroot()
+    assert_both_sides_show(sheet)
     listed = [" ".join(text.text for text in step) for step in with_class(sheet, "step")]
     front, front_arrows = read_side(sheet, "front")
     back, back_arrows = read_side(sheet, "back")
