@@ -6,6 +6,9 @@
 - **Must the thread begin and end on the front?** Here it does, so the back always has one stitch
   fewer than the front. The loose ends aren't stitches, and aren't drawn.
 - **Which way is the cloth turned over?** Here it's from left to right, like the page of a book.
+- **What if a design can't be drawn clearly?** Here it's refused, which seems better than a puzzle
+  that can't be read. No such chart is known. The distances that count as clear are my own choice,
+  and are in src/legibility.stet.
 
 ## Rules that must always hold
 1. The front of the puzzle is my design, with no stitch added, moved or left out.
@@ -22,8 +25,11 @@
 - A back stitch can have any length and slope, and may lie right behind a front stitch. It only uses
   holes that the front does.
 - A back stitch that would run over a hole that's in use is drawn curving around it.
+- A crowded grid is spread out. If that isn't enough, another back is tried, and after eight backs
+  the design is refused and nothing is saved.
+- On the key, each number has an arrow that points along its thread, the way the needle goes.
 - The back is drawn beside the front, or below it if the cloth is more than twice as wide as tall.
 - A run makes its folder if need be, and replaces any puzzle.svg and key.svg there. If saving fails
-  partway, the folder may be left with a puzzle and no key.
-- The exit code is 1 for a mistake in the chart, 2 for a wrong option or a chart that can't be read,
-  and 3 if the sheets can't be saved.
+  partway, the folder may be left with a puzzle and no key. Runs that share a folder take turns.
+- The exit code is 1 for a mistake in the chart or a design that's too crowded, 2 for a wrong option
+  or a chart that can't be read, and 3 if the sheets can't be saved.

@@ -38,16 +38,34 @@ the best puzzles. A solid block of stitches may need more than a quarter of them
 
 ## How sure it is
 
-**Proved,** of the stitches and numbers in every puzzle that it makes:
-- The key fits the numbers, and no other route that starts on the front does. (The front has one
-  stitch more than the back, so a route has to start there.)
+**Proved,** whenever it makes a puzzle:
+- The design has every stitch that the chart shows and no other, and no stroke is left over. Its
+  stitches are all on the front, all different, and inside its grid. src/notation.stet says what a
+  chart means.
+- The key fits the numbers, and no other route does. No route can start on the back.
 - Every number is needed. Without any one of them, a second route would fit.
+- Each side is laid out with one thread for each of its stitches, from hole to hole inside the grid.
+  On the back, left and right are swapped, and top and bottom aren't.
+- The layout is the same in whatever order the stitches were sewn.
+- The puzzle's labels are just those numbers, with no arrows. The key's labels number every stitch
+  in order, and name the hole that its arrow should point to.
 
-**Checked on every run,** before anything is saved, by checks that are proved to test just this:
+The proofs stop at the layout and the labels. Writing those as SVG is only tested.
+
+**Checked on every run,** before anything is saved. It's proved that no sheets are made unless these
+checks pass, and that the first two test just what's said here. The third's measuring is only tested.
 - The key is one unbroken thread that sews every stitch once, and changes sides after each.
-- The front is the design that was read, and neither side has the same stitch twice.
+- The front is the design, and neither side has the same stitch twice.
+- Both sides can be read. Threads keep off the other holes in use, and numbers keep off those holes,
+  other threads and each other. No thread touches another for more than about a third of its length,
+  and a curved one that meets another soon leaves it, unless they share a hole.
 
-**Only tested:** reading the chart, that a puzzle is found for every design and how soon, and all of
-the drawing. That includes the mirrored back, that each number is plainly on the right stitch, and
-that nothing else gives the order away. test/solve_sheets.py solves saved puzzles from their
-pictures alone.
+**Only tested:**
+- That every good chart is accepted, with a grid that reaches its farthest holes, and that a mistake
+  is reported in the right place.
+- That a puzzle is found which can be drawn clearly, and how soon.
+- The SVG: that it shows the layout and the labels, which way the arrows point, the key's list, and
+  that nothing else on the puzzle gives the order away. test/solve_sheets.py measures the sheets of
+  fixed and random charts, and solves the smaller ones from their pictures alone.
+- Saving, and that a key is never left beside another puzzle, even if a run is cut short or two run
+  at once.
