@@ -1,10 +1,17 @@
 // These tests run the real main on a simulated machine.
+import file_details
 import server/scenarios { CommandResult, check_concurrent, read_file, run_command }
 
 const dashes = "o-o o-o o-o\n"
 
 fn with_tool(scene: fn()) {
   scenarios.run(main, autostart: false, files: [("dashes.txt", dashes)], scene)
+}
+
+fn make_link(target: Path, at: Path) {
+  scenarios.main_host().edit_disk(disk => {
+    with Fs, Disk, FileInfo, FileControl = edit disk { file_details.make_symlink(target, at) }
+  })
 }
 
 test "it saves a puzzle and its key" with scenarios {
@@ -55,5 +62,15 @@ test "a run that's cut short can't leave a key beside another puzzle" with scena
     (saved, key) = (read_file("sheets/puzzle.svg"), read_file("sheets/key.svg"))
     expect pairs.any(pair => saved == pair.puzzle_svg and (key is none or key == pair.key_svg))
     expect not finished or key == pairs[0].key_svg
+  })
+}
+
+test "a link to an earlier puzzle is replaced, and that puzzle stays with its key" with scenarios {
+  with_tool(() => {
+    expect run_command("- sheets/may", input: "o-o o-o").exit_code == 0
+    earlier = read_file("sheets/may/puzzle.svg")
+    make_link("may/puzzle.svg", at: "sheets/puzzle.svg")
+    expect run_command("dashes.txt sheets").exit_code == 0
+    expect read_file("sheets/may/puzzle.svg") == earlier
   })
 }
