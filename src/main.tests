@@ -74,3 +74,22 @@ test "a link to an earlier puzzle is replaced, and that puzzle stays with its ke
     expect read_file("sheets/may/puzzle.svg") == earlier
   })
 }
+
+// To an earlier sheet, its folder, either new sheet, nothing, and a file outside the folder.
+fn each_link_target() -> Path {
+  each("may/old.svg", "may", "puzzle.svg", "key.svg", "lost.svg", "../dashes.txt")
+}
+
+test "wherever the old sheets lead, a run saves its two and changes nothing else" with scenarios {
+  sheets = sheet.make(chart.parse("o-o o-o"), 1, "T")
+  with_tool(() => {
+    scenarios.write_file("sheets/may/old.svg", "old")
+    if each(true, false) { make_link(each_link_target(), at: "sheets/puzzle.svg") }
+    if each(true, false) { make_link(each_link_target(), at: "sheets/key.svg") }
+    expect run_command("- sheets --title T", input: "o-o o-o").exit_code == 0
+    expect read_file("sheets/puzzle.svg") == sheets.puzzle_svg
+    expect read_file("sheets/key.svg") == sheets.key_svg
+    expect read_file("sheets/may/old.svg") == "old" and read_file("dashes.txt") == dashes
+    expect read_file("sheets/lost.svg") is none
+  })
+}
