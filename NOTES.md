@@ -29,7 +29,8 @@
   the design is refused and nothing is saved.
 - On the key, each number has an arrow that points along its thread, the way the needle goes.
 - The back is drawn beside the front, or below it if the cloth is more than twice as wide as tall.
-- A run makes its folder if need be, and replaces any puzzle.svg and key.svg there. If saving fails
-  partway, the folder may be left with a puzzle and no key. Runs that share a folder take turns.
+- A run makes its folder if need be, and replaces any puzzle.svg and key.svg there. If either is a
+  link, the link is replaced, and what it leads to is left alone. If saving fails partway, the
+  folder may be left with a puzzle and no key. Runs that share a folder take turns.
 - The exit code is 1 for a mistake in the chart or a design that's too crowded, 2 for a wrong option
   or a chart that can't be read, and 3 if the sheets can't be saved.

@@ -19,14 +19,15 @@ fn read_chart(file: cli.FileOrDash) -> Text {
   reader.read_all().utf8_lossy()
 }
 
-fn save_sheets(folder: Path, sheets: sheet.Sheets) {
-  io.make_folders(folder)
-  _lock = io.lock("{folder}/")
+fn save_sheets(path: Path, sheets: sheet.Sheets) {
+  folder = io.Folder.open_or_create(path)
+  _lock = folder.lock()
 
   // The old key goes first, so that a run that's cut short can't leave it beside a new puzzle.
-  io.remove("{folder}/key.svg")
-  io.save("{folder}/puzzle.svg", sheets.puzzle_svg)
-  io.save("{folder}/key.svg", sheets.key_svg)
+  folder.remove("key.svg")
+  if folder.stat("puzzle.svg")?.kind == :link { folder.remove("puzzle.svg") }
+  folder.save("puzzle.svg", sheets.puzzle_svg)
+  folder.save("key.svg", sheets.key_svg)
 }
 
 fn main() -> u8 {
