@@ -93,3 +93,15 @@ test "wherever the old sheets lead, a run saves its two and changes nothing else
     expect read_file("sheets/lost.svg") is none
   })
 }
+
+test "a chart isn't overwritten by its own key" with scenarios {
+  with_tool(() => {
+    scenarios.write_file("sheets/key.svg", dashes)
+    expect run_command("sheets/key.svg sheets") == CommandResult {
+      exit_code: 2,
+      stderr: "one-thread: a sheet would replace the chart: choose another folder\n",
+    }
+
+    expect read_file("sheets/key.svg") == dashes
+  })
+}
