@@ -105,3 +105,17 @@ test "a chart isn't overwritten by its own key" with scenarios {
     expect read_file("sheets/key.svg") == dashes
   })
 }
+
+test "a chart that's one of the sheets is kept, however the paths are spelled" with scenarios {
+  with_tool(() => {
+    scenarios.write_file("sheets/puzzle.svg", dashes)
+    scenarios.write_file("sheets/key.svg", dashes)
+    make_link("sheets", at: "linked")
+    make_link("sheets/puzzle.svg", at: "puzzle.svg")
+    make_link("sheets/key.svg", at: "key.svg")
+    source = each("sheets/", "linked/", "") + each("puzzle.svg", "key.svg")
+    folder = each("sheets", "./sheets/", "linked")
+    expect run_command("{source} {folder}").exit_code == 2
+    expect read_file("sheets/puzzle.svg") == dashes and read_file("sheets/key.svg") == dashes
+  })
+}
