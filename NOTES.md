@@ -32,5 +32,6 @@
 - A run makes its folder if need be, and replaces any puzzle.svg and key.svg there. If either is a
   link, the link is replaced, and what it leads to is left alone. If saving fails partway, the
   folder may be left with a puzzle and no key. Runs that share a folder take turns.
+- A run is refused if the chart that it names is the folder's puzzle.svg or key.svg.
 - The exit code is 1 for a mistake in the chart or a design that's too crowded, 2 for a wrong option
-  or a chart that can't be read, and 3 if the sheets can't be saved.
+  or a chart that can't be read or would be replaced, and 3 if the sheets can't be saved.

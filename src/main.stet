@@ -19,9 +19,19 @@ fn read_chart(file: cli.FileOrDash) -> Text {
   reader.read_all().utf8_lossy()
 }
 
-fn save_sheets(path: Path, sheets: sheet.Sheets) {
-  folder = io.Folder.open_or_create(path)
+type ChartInTheWay {}
+
+fn is_a_sheet(file: Path, folder: io.Folder) -> Bool {
+  stat = io.stat(file) else return false
+  ["puzzle.svg", "key.svg"].any(
+    name => folder.stat(name) is some(saved) and saved.is_same_file(stat)
+  )
+}
+
+fn save_sheets(options: Options, sheets: sheet.Sheets) {
+  folder = io.Folder.open_or_create(options.folder.path())
   _lock = folder.lock()
+  if options.chart.path() is some(file) and is_a_sheet(file, folder) { fail ChartInTheWay {} }
 
   // The old key goes first, so that a run that's cut short can't leave it beside a new puzzle.
   folder.remove("key.svg")
@@ -38,7 +48,13 @@ fn main() -> u8 {
     return io.report(1, "one-thread: {e}")
   }
 
-  save_sheets(options.folder.path(), sheets) catch e { return io.report(3, "one-thread: {e}") }
+  save_sheets(options, sheets) catch e {
+    return match e {
+      ChartInTheWay(_) =>
+        io.report(2, "one-thread: a sheet would replace the chart: choose another folder")
+      io.Error(reason) => io.report(3, "one-thread: {reason}")
+    }
+  }
 
   made = sheets.made
   Console.print(
