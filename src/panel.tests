@@ -34,3 +34,14 @@ test "the cloth has room for a bowed thread" {
   expect panel.threads(:back)[0].curve.at(0.5).y.abs()
     < in_gaps(panel.hem - 2 * label_radius, panel.hole_gap)
 }
+
+test "an arrow in a boxed cross stops short of the holes, whichever way it points" {
+  design = chart.parse("o-o . . . . .\n|X|\no-o")
+  panel = panel_of(design.corner, design.stitches)
+  (arrow_length, hole_radius) = (23.0, 6.5)
+  for thread in panel.threads(:front) {
+    for hole in [thread.curve.start, thread.curve.end] {
+      expect thread.label().distance(hole) * F64(panel.hole_gap) > arrow_length + hole_radius
+    }
+  }
+}
