@@ -76,12 +76,24 @@ def arguments_of(element, function):
     return tuple(float(word) for word in arguments.split())
 
 
-def end_pointed_at(arrow, center, line):
-    """Returns the end of the line that you reach by following the arrow along it."""
+def tip_of(arrow):
+    """Returns where the arrow's tip is, from the center of its number."""
     outline = [float(word) for word in arrow.get("d").split() if word not in "MLZ"]
     [degrees] = arguments_of(arrow, "rotate")
     tip = max(map(complex, outline[::2], outline[1::2]), key=abs)
-    tip *= cmath.rect(1, math.radians(degrees))
+    return tip * cmath.rect(1, math.radians(degrees))
+
+
+def assert_arrow_is_clear(arrow, center, centers, holes):
+    tip = complex(*center) + tip_of(arrow)
+    assert all(abs(tip - complex(*hole)) > 6.5 for hole in holes), "an arrow covers a hole"
+    others = [complex(*other) for other in centers if other != center]
+    assert all(abs(tip - other) > 13 for other in others), "an arrow covers a number"
+
+
+def end_pointed_at(arrow, center, line):
+    """Returns the end of the line that you reach by following the arrow along it."""
+    tip = tip_of(arrow)
     start, end = min(zip(line, line[1:]), key=lambda piece: distance_to_piece(center, *piece))
     turn = abs(math.degrees(cmath.phase(tip / (complex(*end) - complex(*start)))))
     assert turn < 1 or turn > 179, f"an arrow points {turn:.0f} degrees off its thread"
@@ -154,6 +166,7 @@ def read_side(sheet, side):
         assert distance(center, lines[touched[0]]) < 0.5, "a number is off its stitch"
         numbers[touched[0]] = int(badge[-1].text)
         for arrow in badge.findall("{*}path"):
+            assert_arrow_is_clear(arrow, center, centers, holes)
             x, y = end_pointed_at(arrow, center, lines[touched[0]])
             arrows[touched[0]] = columns[x] + rows[y]
     return numbers, arrows
