@@ -152,7 +152,7 @@ fn clear_share(thread: Thread, all: [Thread], holes: [Point], label_radius: F64)
   label_shares.max_by(share => {
     spot = thread.curve.at(share)
     var room = 2.4 * label_radius
-    for hole in holes { room = min(room, spot.distance(hole) - label_radius / 2.0) }
+    for hole in holes { room = min(room, spot.distance(hole) - 1.15 * label_radius) }
     for other in others {
       room = min(room, other.curve.distance(spot))
       room = min(room, spot.distance(other.label()) - 1.8 * label_radius)

@@ -3,11 +3,12 @@ import ./geometry { Curve, Point }
 import ./layout { Thread }
 
 // How far apart the centers of things have to be, in radii of a label. Each leaves a little cloth
-// showing between them, at the sizes that panel.stet draws.
+// showing between them, at the sizes that panel.stet draws. On the key, a label has an arrow that
+// reaches almost two radii along its thread, and it has to have room to point either way.
 const thread_to_hole = 1.35
-const label_to_hole = 1.7
+const label_to_hole = 2.5
 const label_to_thread = 1.35
-const label_to_label = 2.3
+const label_to_label = 3.05
 
 // Threads touch where they cross or meet, but one that touches another for more of its length than
 // this is hard to follow.

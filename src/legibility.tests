@@ -18,9 +18,9 @@ test "a thread may not run over another's hole, or brush past it" {
   expect not can_read([thread_at((1, 0), (1, 4)), thread_at((1, 3), (2, 3))])
 }
 
-test "a number may not cover a hole" {
-  expect can_read([thread_at((0, 0), (0, 1), each(0.2, 0.8))])
-  expect not can_read([thread_at((0, 0), (0, 1), each(0.15, 0.85))])
+test "neither a number nor its arrow may cover a hole" {
+  expect can_read([thread_at((0, 0), (0, 1), each(0.26, 0.74))])
+  expect not can_read([thread_at((0, 0), (0, 1), each(0.15, 0.2, 0.24, 0.76, 0.8, 0.85))])
 }
 
 test "a number may not sit where two threads cross" {
@@ -29,8 +29,9 @@ test "a number may not sit where two threads cross" {
   expect not can_read([other, thread_at((1, 0), (1, 2), each(0.44, 0.5))])
 }
 
-test "two numbers may not touch, even if each is clear of the other's thread" {
-  expect can_read([thread_at((0, 1), (2, 1), 0.41), thread_at((1, 0), (1, 2), 0.41)])
+test "two numbers or their arrows may not touch, even if each is clear of the other's thread" {
+  expect can_read([thread_at((0, 1), (2, 1), 0.39), thread_at((1, 0), (1, 2), 0.39)])
+  expect not can_read([thread_at((0, 1), (2, 1), 0.41), thread_at((1, 0), (1, 2), 0.41)])
   expect not can_read([thread_at((0, 1), (2, 1), 0.425), thread_at((1, 0), (1, 2), 0.425)])
 }
 
