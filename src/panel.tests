@@ -45,3 +45,10 @@ test "an arrow in a boxed cross stops short of the holes, whichever way it point
     }
   }
 }
+
+test "a number with three digits is set smaller, to stay inside its ring" {
+  design = chart.parse("o-o-o")
+  labels = Map.of_pairs([(design.stitches[0], Label { number: 101 })])
+  svg = panel_of(design.corner, design.stitches).draw(:front, labels).text()
+  expect svg.contains(`font-size="11" font-weight="bold">101<`)
+}
