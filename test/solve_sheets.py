@@ -100,6 +100,15 @@ def end_pointed_at(arrow, center, line):
     return line[-1] if turn < 1 else line[0]
 
 
+def assert_digits_fit(badge, panel):
+    ring, digits = badge[-2:]
+    size = float(digits.get("font-size", panel.get("font-size")))
+    width, height = 0.556 * size * len(digits.text), 0.72 * size  # In bold Helvetica and Arial.
+    baseline = float(digits.get("y"))
+    room = float(ring.get("r")) - float(ring.get("stroke-width")) / 2
+    assert math.hypot(width / 2, max(baseline, height - baseline)) < room, "digits touch their ring"
+
+
 def assert_threads_are_clear(lines, holes):
     for line in lines:
         for hole in holes - {line[0], line[-1]}:
@@ -161,6 +170,7 @@ def read_side(sheet, side):
     assert all(math.dist(*pair) > 26 for pair in itertools.combinations(centers, 2)), "numbers touch"
     for badge, center in zip(badges, centers):
         assert all(math.dist(center, hole) > 19.5 for hole in holes), "a number covers a hole"
+        assert_digits_fit(badge, panel)
         touched = [stitch for stitch, line in lines.items() if distance(center, line) < 15]
         assert len(touched) == 1 and numbers[touched[0]] is None, "a number's stitch is unclear"
         assert distance(center, lines[touched[0]]) < 0.5, "a number is off its stitch"
