@@ -132,7 +132,7 @@ pub fn Panel.draw(self, side: Side, labels: Map<Stitch, Label>) -> Html {
     <rect y="{caption_height}" width="{@width()}" height="{@height() - caption_height}"
       rx="10" fill="{cloth_color(side)}" stroke="#cdbf9f" stroke-width="1.5"/>
     <g class="{side.name}" transform="translate({@hem} {caption_height + @hem})"
-      font-family="Helvetica, Arial, sans-serif" font-size="14" text-anchor="middle">
+      font-family="Helvetica, Arial, sans-serif" text-anchor="middle">
     {@coordinates(side)}{@grid()}{strands}{@holes(side)}{badges}</g>
     """
 }
@@ -187,11 +187,12 @@ fn Panel.strand(self, curve: Curve, color: Str) -> Html {
 
 fn Panel.badge(self, thread: Thread, label: Label) -> Html {
   color = thread_color(thread.stitch.side)
+  (size, baseline) = if label.number < 100 { (14, 5) } else { (11, 4) }
   arrow: Html = if label.toward is some(hole) { arrowhead(thread, hole, color) } else { "" }
   """
     <g class="number" transform="translate({@pixels(thread.label().x)} {@pixels(thread.label().y)})">
       {arrow}<circle r="{label_radius}" fill="#fff" stroke="{color}" stroke-width="2"/>
-      <text y="5" font-weight="bold">{label.number}</text>
+      <text y="{baseline}" font-size="{size}" font-weight="bold">{label.number}</text>
     </g>\n
     """
 }
