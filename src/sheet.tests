@@ -49,3 +49,19 @@ test "a back that's too crowded is dropped for another" {
 test "a design that's too crowded with any back gets no sheets" {
   expect make(chart.parse("o-o\n|X|\no-o"), 1, "", widest_gap: 88) fails TooCrowded {}
 }
+
+// Returns the title's font size, and the room from where it starts to the edge of the page.
+fn title_size_and_room(svg: Str) -> (F64, F64) {
+  (number_after(svg, `y="68" font-size="`), number_after(svg, `<rect width="`) - F64(margin))
+}
+
+fn number_after(svg: Str, start: Str) -> F64 {
+  (_, some(rest)) = svg.cut_text(start) else panic("no such attribute")
+  rest.cut('"').0.to_float() else panic("not a number")
+}
+
+test "a long title in Japanese stays on the page" {
+  title = "一本の糸で縫う表と裏：刺繍ギルド春の特別講習会のための一筆書き"
+  (size, room) = title_size_and_room(running_stitch(title).puzzle_svg)
+  expect size * F64(title.char_count()) < room  // Each of these characters is square.
+}
