@@ -65,3 +65,15 @@ test "a long title in Japanese stays on the page" {
   (size, room) = title_size_and_room(running_stitch(title).puzzle_svg)
   expect size * F64(title.char_count()) < room  // Each of these characters is square.
 }
+
+test "a title of any length and letter is shown whole, on both sheets" {
+  // Each is given the width that it has in Georgia or a usual fallback, as a share of its size.
+  (letter, width) =
+    each(("n", 0.6), ("m", 0.88), ("O", 0.75), ("W", 0.98), ("Щ", 1.13), ("糸", 1.0), ("🧵", 1.25))
+  length = each(1, 24, 40, 100, 2000)
+  sheets = running_stitch(letter.repeat(length))
+  for svg in [sheets.puzzle_svg, sheets.key_svg] {
+    (size, room) = title_size_and_room(svg)
+    expect 0.0 < size * width * F64(length) < room
+  }
+}
