@@ -7,6 +7,7 @@ import ./puzzle { Puzzle }
 
 // Lengths are in the picture's pixels.
 const margin = 48
+const max_title_size = 36.0
 const heading_height = 96
 const panel_gap = 40
 const line_height = 28
@@ -122,14 +123,28 @@ fn back_offset(sides: Panel) -> (Int, Int) {
 
 fn content_width(sides: Panel) -> Int { max(back_offset(sides).0 + sides.width(), min_text_width) }
 
+// How much width to allow a letter, as a share of its size. The font is up to the viewer, so these
+// are on the wide side.
+fn letter_width(letter: Char) -> F64 {
+  match letter {
+    'A'..='Z' | 'm' | 'w' | '%' | '&' | '@' => 1.0
+    ' '..='~' => 0.65
+    else => 1.25
+  }
+}
+
+// A long title is set smaller, to stay on the page.
+fn size_to_fit(title: Str, room: Int) -> F64 {
+  var width = 0.0
+  for letter in title.chars { width += letter_width(letter) }
+  if width * max_title_size <= F64(room) { max_title_size } else { F64(room) / width }
+}
+
 fn page(sides: Panel, title: Str, labels: Map<Stitch, Label>, footer: Footer) -> Text {
   (back_x, back_y) = back_offset(sides)
   footer_y = heading_height + back_y + sides.height() + margin
   (width, height) = (content_width(sides) + 2 * margin, footer_y + footer.height + margin / 2)
-
-  // A long title is set smaller, to stay on the page. A letter is about two thirds of its size
-  // wide.
-  title_size = min(36, 3 * content_width(sides) / (2 * title.char_count() + 1))
+  title_size = size_to_fit(title, content_width(sides)).to_fixed(2)
   svg: Html = """
     <svg xmlns="http://www.w3.org/2000/svg" viewBox="0 0 {width} {height}"
       font-family="Georgia, 'Times New Roman', serif" font-size="18" fill="#33291f">
