@@ -29,6 +29,11 @@ fn is_a_sheet(file: Path, folder: io.Folder) -> Bool {
 }
 
 fn save_sheets(options: Options, sheets: sheet.Sheets) {
+  claim before io.Folder.save(_, name, contents) {
+    (name == "puzzle.svg" and contents == sheets.puzzle_svg.bytes)
+      or (name == "key.svg" and contents == sheets.key_svg.bytes)
+  }
+
   folder = io.Folder.open_or_create(options.folder.path())
   _lock = folder.lock()
   if options.chart.path() is some(file) and is_a_sheet(file, folder) { fail ChartInTheWay {} }

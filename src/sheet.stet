@@ -33,6 +33,9 @@ pub TooCrowded is Shown {
 // Makes a puzzle that can be drawn clearly, and draws it. A crowded back is dropped for another.
 pub fn make(design: Design, seed: Int, title: Str, widest_gap: Int = panel.max_hole_gap) -> Sheets {
   claim if succeeds { puzzle.is_completion(result.made.stitches, design) }
+  claim if succeeds { result.made.corner == design.corner }
+  claim if succeeds { puzzle_sheet(made: result.made) returned result.puzzle_svg }
+  claim if succeeds { key_sheet(made: result.made) returned result.key_svg }
 
   var next_seed = seed, rng = random.new(seed)
   for _ in 0..max_backs {
@@ -79,6 +82,7 @@ fn key_labels(made: Puzzle) -> Map<Stitch, Label> {
 
 fn puzzle_sheet(made: Puzzle, sides: Panel, title: Str) -> Text {
   proved require is_permutation(sides.stitches, made.stitches), sides.corner == made.corner
+  claim before page(labels: shown) { puzzle_labels(made) returned shown }
 
   count = made.stitches.size
   rules: List<Text> = [
@@ -94,6 +98,7 @@ fn puzzle_sheet(made: Puzzle, sides: Panel, title: Str) -> Text {
 
 fn key_sheet(made: Puzzle, sides: Panel, title: Str) -> Text {
   proved require is_permutation(sides.stitches, made.stitches), sides.corner == made.corner
+  claim before page(labels: shown) { key_labels(made) returned shown }
 
   rows = made.key.size.ceil_div(content_width(sides) / list_column_width)
   var lines = List<Html>()
