@@ -49,21 +49,34 @@ pub spec fn joins_its_holes(thread: Thread, side: Side, corner: Hole) -> Bool {
     and is_view_of(thread.curve.end, thread.stitch.last, side, corner)
 }
 
-// Every hole that the needle goes through shows on both sides.
+spec fn is_in_use(hole: Hole, stitches: [Stitch]) -> Bool {
+  any stitch in stitches { hole == stitch.first or hole == stitch.last }
+}
+
+// Every hole that the needle goes through shows on both sides, and no other does.
 pub fn holes_in_use(stitches: [Stitch], side: Side, corner: Hole) -> List<Point> {
   claim every stitch in stitches {
     (any point in result { is_view_of(point, stitch.first, side, corner) })
       and (any point in result { is_view_of(point, stitch.last, side, corner) })
   }
 
+  claim every point in result {
+    any stitch in stitches {
+      is_view_of(point, stitch.first, side, corner) or is_view_of(point, stitch.last, side, corner)
+    }
+  }
+
   var holes = List<Hole>()
   for stitch in stitches {
+    invariant every hole in holes { is_in_use(hole, stitches) }
+
     holes.push_unique(stitch.first)
     holes.push_unique(stitch.last)
   }
 
   holes.sort()
   prove every stitch in stitches { holes.has(stitch.first) and holes.has(stitch.last) }
+  prove every hole in holes { is_in_use(hole, stitches) }
   holes.map(hole => seen_at(hole, side, corner))
 }
 

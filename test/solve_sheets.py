@@ -141,7 +141,8 @@ def assert_both_sides_show(sheet):
 
 
 def read_side(sheet, side):
-    """Returns the side's stitches, each with its number or None, and the holes that arrows lead to."""
+    """Returns the side's stitches, each with its number or None, the holes that arrows lead to, and
+    the holes that are dark."""
     [panel] = with_class(sheet, side)
     columns = {float(text.get("x")): text.text for text in with_class(panel, "column")}
     rows = {float(text.get("y")): text.text for text in with_class(panel, "row")}
@@ -153,6 +154,7 @@ def read_side(sheet, side):
     for group in with_class(panel, "stitch"):
         line = points_along(group[0].get("d"))
         stitch = (side, frozenset(columns[x] + rows[y] for x, y in [line[0], line[-1]]))
+        assert side == "back" or len(line) == 2, "a stitch of the design is bent"
         assert stitch not in lines, "a stitch hides another"
         assert all(
             left + 13 < origin_x + x < right - 13 and top + 13 < origin_y + y < bottom - 13
@@ -179,15 +181,17 @@ def read_side(sheet, side):
             assert_arrow_is_clear(arrow, center, centers, holes)
             x, y = end_pointed_at(arrow, center, lines[touched[0]])
             arrows[touched[0]] = columns[x] + rows[y]
-    return numbers, arrows
+    return numbers, arrows, {columns[x] + rows[y] for x, y in holes}
 
 
 def read_sheet(path):
     sheet = ElementTree.parse(path).getroot()
     assert_both_sides_show(sheet)
     listed = [" ".join(text.text for text in step) for step in with_class(sheet, "step")]
-    front, front_arrows = read_side(sheet, "front")
-    back, back_arrows = read_side(sheet, "back")
+    front, front_arrows, front_holes = read_side(sheet, "front")
+    back, back_arrows, back_holes = read_side(sheet, "back")
+    in_use = {hole for _, ends in front for hole in ends}
+    assert front_holes == back_holes == in_use, "a hole that isn't in use is dark"
     return front | back, front_arrows | back_arrows, listed
 
 
