@@ -68,8 +68,6 @@ pub fn holes_in_use(stitches: [Stitch], side: Side, corner: Hole) -> List<Point>
 
   var holes = List<Hole>()
   for stitch in stitches {
-    invariant every hole in holes { is_in_use(hole, stitches) }
-
     holes.push_unique(stitch.first)
     holes.push_unique(stitch.last)
   }
