@@ -2,6 +2,7 @@
 import cli
 import io
 import ./chart
+import ./panel
 import ./sheet
 
 // Makes a one-thread puzzle from a chart of front stitches.
@@ -45,11 +46,13 @@ fn save_sheets(options: Options, sheets: sheet.Sheets) {
   folder.save("key.svg", sheets.key_svg)
 }
 
-fn main() -> u8 {
+fn main() -> u8 { run(panel.max_hole_gap) }
+
+fn run(widest_gap: Int) -> u8 {
   options = cli.read<Options>("one-thread") catch e { return cli.report(e) }
   text = read_chart(options.chart) catch e { return io.report(2, "one-thread: {e}") }
   design = chart.parse(text) catch e { return io.report(1, "one-thread: {e}") }
-  sheets = sheet.make(design, options.seed, options.title) catch e {
+  sheets = sheet.make(design, options.seed, options.title, widest_gap) catch e {
     return io.report(1, "one-thread: {e}")
   }
 

@@ -38,6 +38,20 @@ test "a mistake in the chart is reported, and the last sheets are kept" with sce
   })
 }
 
+// No chart is known to be crowded at the real widest gap, so this allows less.
+test "a design that's too crowded is reported, and the last sheets are kept" with scenarios {
+  scenarios.run(() => run(widest_gap: 88), autostart: false, scene: () => {
+    expect run_command("- sheets", input: dashes).exit_code == 0
+    before = (read_file("sheets/puzzle.svg"), read_file("sheets/key.svg"))
+    expect run_command("- sheets", input: "o-o\n|X|\no-o") == CommandResult {
+      exit_code: 1,
+      stderr: "one-thread: the stitches are too crowded to read, with each of 8 backs: try another --seed or a simpler design\n",
+    }
+
+    expect (read_file("sheets/puzzle.svg"), read_file("sheets/key.svg")) == before
+  })
+}
+
 test "a file that can't be read or saved has its own exit code" with scenarios {
   with_tool(() => {
     expect run_command("lost.txt sheets") == CommandResult {
