@@ -2,13 +2,19 @@
 
 ## Open questions
 - **How small is "a small design"?** Showing that only one route fits takes time that grows
-  exponentially with the design, so there has to be a largest one. README.md gives the size.
+  exponentially with the design, so there has to be a largest one. README.md gives the size. A slow
+  design is waited for in silence. A time limit would make the result depend on the machine.
 - **Must the thread begin and end on the front?** Here it does, so the back always has one stitch
   fewer than the front. The loose ends aren't stitches, and aren't drawn.
 - **Which way is the cloth turned over?** Here it's from left to right, like the page of a book.
 - **What if a design can't be drawn clearly?** Here it's refused, which seems better than a puzzle
   that can't be read. No such chart is known. The distances that count as clear are my own choice,
   and are in src/legibility.stet.
+- **What paper are the sheets for?** Here each is one picture that grows with the grid. Fitted to the
+  width of A4, a grid of 26 by 26 has numbers of under 2 points. The alternatives are a smaller
+  largest grid, or a page for each side.
+- **Should a chart's file have a largest size?** Here it has none. A real chart is under 3 KB, but 20
+  MB of strokes takes 1.5 GB of memory to refuse, and endless input is read until memory runs out.
 
 ## Rules that must always hold
 1. The front of the puzzle is my design, with no stitch added, moved or left out.
@@ -29,9 +35,12 @@
   the design is refused and nothing is saved.
 - On the key, each number has an arrow that points along its thread, the way the needle goes.
 - The back is drawn beside the front, or below it if the cloth is more than twice as wide as tall.
+- A long title is set smaller, to stay on one line of the page.
 - A run makes its folder if need be, and replaces any puzzle.svg and key.svg there. If either is a
   link, the link is replaced, and what it leads to is left alone. If saving fails partway, the
   folder may be left with a puzzle and no key. Runs that share a folder take turns.
-- A run is refused if the chart that it names is the folder's puzzle.svg or key.svg.
+- A run is refused if the chart that it names is the folder's puzzle.svg or key.svg. That isn't
+  checked for a chart on standard input.
 - The exit code is 1 for a mistake in the chart or a design that's too crowded, 2 for a wrong option
-  or a chart that can't be read or would be replaced, and 3 if the sheets can't be saved.
+  or a chart that can't be read or would be replaced, and 3 if the sheets can't be saved. If only the
+  closing line can't be printed, it's 101, or 141 for a closed pipe, and the sheets are saved.

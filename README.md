@@ -33,8 +33,9 @@ A chart is a text file, or `-` for standard input:
   that cross. So `o-o-o` is two stitches, and `o---o` is one long one.
 - A design has 2 to 60 stitches, on up to 26 by 26 holes. Its parts needn't touch.
 
-The samples take well under a second, and a design of 60 stitches can take about 15. Outlines make
-the best puzzles. A solid block of stitches may need more than a quarter of them numbered.
+The samples take well under a second. A design of 60 stitches usually takes a few seconds, but a
+tangled one can take 40 or more, and there's no time limit. Outlines make the best puzzles. A solid
+block of stitches may need more than a quarter of them numbered.
 
 ## How sure it is
 
@@ -45,10 +46,12 @@ the best puzzles. A solid block of stitches may need more than a quarter of them
 - The key fits the numbers, and no other route does. No route can start on the back.
 - Every number is needed. Without any one of them, a second route would fit.
 - Each side is laid out with one thread for each of its stitches, from hole to hole inside the grid.
-  On the back, left and right are swapped, and top and bottom aren't.
+  On the back, left and right are swapped, and top and bottom aren't. The holes that are marked as
+  in use are just those that the needle goes through.
 - The layout is the same in whatever order the stitches were sewn.
 - The puzzle's labels are just those numbers, with no arrows. The key's labels number every stitch
-  in order, and name the hole that its arrow should point to.
+  in order, and name the hole that its arrow should point to. Each sheet is handed its own labels,
+  and is saved under its own name.
 
 The proofs stop at the layout and the labels. Writing those as SVG is only tested.
 
@@ -57,7 +60,8 @@ checks pass, and that the first two test just what's said here. The third's meas
 - The key is one unbroken thread that sews every stitch once, and changes sides after each.
 - The front is the design, and neither side has the same stitch twice.
 - Both sides can be read. Threads keep off the other holes in use, and numbers keep off those holes,
-  other threads and each other. No thread touches another for more than about a third of its length,
+  other threads and each other. An arrow keeps off the holes and other numbers, but may reach a
+  thread that crosses its own. No thread touches another for more than about a third of its length,
   and a curved one that meets another soon leaves it, unless they share a hole.
 
 **Only tested:**
@@ -68,4 +72,4 @@ checks pass, and that the first two test just what's said here. The third's meas
   that nothing else on the puzzle gives the order away. test/solve_sheets.py measures the sheets of
   fixed and random charts, and solves the smaller ones from their pictures alone.
 - Saving, and that a key is never left beside another puzzle, even if a run is cut short or two run
-  at once.
+  at once. Also that saving harms neither the named chart nor what a link in the folder leads to.
