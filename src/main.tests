@@ -1,6 +1,7 @@
 // These tests run the real main on a simulated machine.
 import file_details
 import server/scenarios { CommandResult, check_concurrent, read_file, run_command }
+import ./samples
 
 const dashes = "o-o o-o o-o\n"
 
@@ -131,5 +132,23 @@ test "a chart that's one of the sheets is kept, however the paths are spelled" w
     folder = each("sheets", "./sheets/", "linked")
     expect run_command("{source} {folder}").exit_code == 2
     expect read_file("sheets/puzzle.svg") == dashes and read_file("sheets/key.svg") == dashes
+  })
+}
+
+// Both sheets have to be pages of this many millimetres.
+fn expect_pages(width: Int, height: Int) {
+  for svg in [read_file("sheets/puzzle.svg"), read_file("sheets/key.svg")] {
+    expect svg is some(text)
+      and text.cut('>').0.contains("width=\"{width}mm\" height=\"{height}mm\"")
+  }
+}
+
+test "a frame of 13 by 13 holes is too small to read on A4, and goes on A3" with scenarios {
+  with_tool(() => {
+    expect run_command("- sheets", input: samples.frame(13, 13, length: 4)) == CommandResult {
+      stdout: "Saved puzzle.svg and key.svg: 23 stitches, 1 numbered.\nPrint both on A3 paper.\n",
+    }
+
+    expect_pages(420, 297)
   })
 }

@@ -104,3 +104,17 @@ fn typed(canvas: Canvas, edit rng: random.Rng) -> Text {
 
   text
 }
+
+// The chart of a frame around a grid of holes, in stitches that are at most `length` holes long.
+pub fn frame(rows: Int, columns: Int, length: Int) -> Text {
+  across = min(length, columns - 1)
+  edge = "o" + ("-".repeat(2 * across - 1) + "o").repeat((columns - 1) / across) + "\n"
+  var sides = ""
+  for line in 1..2 * (rows - 1) {
+    mark = if line % (2 * length) == 0 { "o" } else { "|" }
+    inside = if line % 2 == 0 { " ." } else { "  " }
+    sides += "{mark}{inside.repeat(columns - 2)} {mark}\n"
+  }
+
+  edge + sides + edge
+}
