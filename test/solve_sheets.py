@@ -7,6 +7,7 @@ import os
 import random
 import subprocess
 import xml.etree.ElementTree as ElementTree
+from fractions import Fraction
 
 FLAG = r"""
 o-----o .
@@ -32,6 +33,10 @@ LARGEST_LATTICE = "\n| | | | | |\n".join(["o-o-o-o-o-o"] * 6)
 LARGEST_GRID = ("\n" * 10).join(["o-o-o-o-o-o " + ". " * 14 + "o-o-o-o-o-o"] * 6)
 
 PIECES = 400  # A curved thread is measured as this many straight ones.
+
+# In millimetres, from the smallest up.
+PAPERS = {"A4": (210, 297), "A3": (297, 420), "A2": (420, 594), "A1": (594, 841), "A0": (841, 1189)}
+SIX_POINTS = 6 * Fraction("25.4") / 72
 
 
 def with_class(parent, name):
@@ -184,8 +189,52 @@ def read_side(sheet, side):
     return numbers, arrows, {columns[x] + rows[y] for x, y in holes}
 
 
-def read_sheet(path):
-    sheet = ElementTree.parse(path).getroot()
+def drawing_on(page):
+    [drawing] = [part for part in page if not part.tag.endswith(("}title", "}style", "}rect"))]
+    return drawing
+
+
+def scale_on(drawing, width, height):
+    """Returns the millimetres to a pixel when the drawing fills such a page inside its margins."""
+    _, _, across, down = map(Fraction, drawing.get("viewBox").split())
+    return min((width - 20) / across, (height - 20) / down)
+
+
+def best_way_up(drawing, paper):
+    return max([PAPERS[paper], PAPERS[paper][::-1]], key=lambda size: scale_on(drawing, *size))
+
+
+def can_be_read_on(drawing, paper):
+    scale = scale_on(drawing, *best_way_up(drawing, paper))
+    sizes = [Fraction(badge[-1].get("font-size")) for badge in with_class(drawing, "number")]
+    return min(sizes) * scale >= SIX_POINTS
+
+
+def assert_fills_page(page, paper):
+    drawing = drawing_on(page)
+    width, height = best_way_up(drawing, paper)
+    assert (page.get("width"), page.get("height")) == (f"{width}mm", f"{height}mm"), "wrong page"
+    assert page.get("viewBox") == f"0 0 {width} {height}", "a page's unit isn't the millimetre"
+    assert page.find("{*}style").text == f"@page {{ size: {width}mm {height}mm; margin: 0 }}"
+
+    # A viewer scales an inner <svg> to fill its box, and shows nothing outside it.
+    box = [float(drawing.get(name)) for name in ["x", "y", "width", "height"]]
+    assert drawing.tag.endswith("}svg") and box == [10, 10, width - 20, height - 20], "wrong margins"
+    assert drawing.get("preserveAspectRatio") == "xMidYMin meet", "stretched, cut or off center"
+
+
+def assert_right_paper(pages, advice):
+    assert all(page.get("width", "").endswith("mm") for page in pages), "a sheet has no true size"
+    drawings = [drawing_on(page) for page in pages]
+    enough = [paper for paper in PAPERS if all(can_be_read_on(each, paper) for each in drawings)]
+    too_large = "Too large to read even on A0 paper: try a smaller grid."
+    assert advice == [f"Print both on {enough[0]} paper." if enough else too_large]
+    for page in pages:
+        assert_fills_page(page, enough[0] if enough else "A0")
+
+
+def read_sheet(page):
+    sheet = drawing_on(page)
     assert_both_sides_show(sheet)
     listed = [" ".join(text.text for text in step) for step in with_class(sheet, "step")]
     front, front_arrows, front_holes = read_side(sheet, "front")
@@ -214,11 +263,13 @@ def count_routes(numbers):
 
 
 def make_puzzle(chart, seed):
-    """Returns the puzzle's stitches and numbers, once its key has been checked."""
+    """Returns the puzzle's stitches and numbers, once its key and paper have been checked."""
     command = [os.environ["PROGRAM"], "-", "guild/sheets", "--seed", str(seed)]
-    subprocess.run(command, input=chart, text=True, check=True)
-    puzzle, *spoilers = read_sheet("guild/sheets/puzzle.svg")
-    key, arrows, listed = read_sheet("guild/sheets/key.svg")
+    printed = subprocess.check_output(command, input=chart, text=True).splitlines()
+    print(*printed)
+    pages = [ElementTree.parse(f"guild/sheets/{name}.svg").getroot() for name in ["puzzle", "key"]]
+    assert_right_paper(pages, printed[1:])
+    (puzzle, *spoilers), (key, arrows, listed) = map(read_sheet, pages)
     assert not any(spoilers) and puzzle.keys() == key.keys()
     assert all(number in [None, key[stitch]] for stitch, number in puzzle.items())
     assert sorted(key.values()) == list(range(1, len(listed) + 1))
@@ -256,6 +307,14 @@ def random_chart(rng):
     return ("\n".join(lines), stitches) if len(stitches) >= 2 else random_chart(rng)
 
 
+def bare_grid(rows, columns):
+    """Returns a chart with two stitches at its top left."""
+    start = ["o-o-o"] if rows == 1 else list("o|o|o") if columns == 1 else ["o-o", "|"]
+    lines = "\n\n".join([". " * columns] * rows).split("\n")
+    pairs = itertools.zip_longest(start, lines, fillvalue="")
+    return "\n".join(marks + line[len(marks):] for marks, line in pairs)
+
+
 def front_of(puzzle):
     return {ends for side, ends in puzzle if side == "front"}
 
@@ -284,6 +343,11 @@ def main():
         assert front_of(puzzle) == stitches
         if len(stitches) <= 10:  # Counting routes takes too long on more.
             assert_fair(puzzle)
+
+    for rows, columns in itertools.product(range(1, 27), repeat=2):
+        if rows * columns > 2:
+            print(f"{rows} by {columns} holes:", end=" ", flush=True)
+            make_puzzle(bare_grid(rows, columns), 1)
 
     for chart in [LARGEST_LATTICE, LARGEST_GRID]:
         assert len(make_puzzle(chart, 1)) == 119
