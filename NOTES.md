@@ -10,9 +10,10 @@
 - **What if a design can't be drawn clearly?** Here it's refused, which seems better than a puzzle
   that can't be read. No such chart is known. The distances that count as clear are my own choice,
   and are in src/legibility.stet.
-- **What paper are the sheets for?** Here each is one picture that grows with the grid. Fitted to the
-  width of A4, a grid of 26 by 26 has numbers of under 2 points. The alternatives are a smaller
-  largest grid, or a page for each side.
+- **Is the drawing's own white border part of the drawing?** Here it is, as in the ticket's figures
+  of 4.4 and 2.3 points. So the ink stops short of the 10 mm margins, and a narrow cloth is left of
+  centre, in line with the text. Without the border, numbers would be 2 to 10% larger, and a design
+  that just misses a paper would fit it.
 - **Should a chart's file have a largest size?** Here it has none. A real chart is under 3 KB, but 20
   MB of strokes takes 1.5 GB of memory to refuse, and endless input is read until memory runs out.
 
@@ -35,7 +36,9 @@
   the design is refused and nothing is saved.
 - On the key, each number has an arrow that points along its thread, the way the needle goes.
 - The back is drawn beside the front, or below it if the cloth is more than twice as wide as tall.
-- A long title is set smaller, to stay on one line of the page.
+- A drawing that doesn't fill its page's height is at the top.
+- A long title is set smaller, to stay on one line of the page. If a font is so wide that it would
+  still reach the margin, it's cut off there.
 - A run makes its folder if need be, and replaces any puzzle.svg and key.svg there. If either is a
   link, the link is replaced, and what it leads to is left alone. If saving fails partway, the
   folder may be left with a puzzle and no key. Runs that share a folder take turns.
@@ -43,4 +46,4 @@
   checked for a chart on standard input.
 - The exit code is 1 for a mistake in the chart or a design that's too crowded, 2 for a wrong option
   or a chart that can't be read or would be replaced, and 3 if the sheets can't be saved. If only the
-  closing line can't be printed, it's 101, or 141 for a closed pipe, and the sheets are saved.
+  closing lines can't be printed, it's 101, or 141 for a closed pipe, and the sheets are saved.

@@ -12,10 +12,26 @@ mirrored back, with just enough stitches numbered to leave one route. The key nu
 That saves puzzle.svg and key.svg in tmp/heart, and prints:
 
     Saved puzzle.svg and key.svg: 27 stitches, 2 numbered.
+    Print both on A4 paper.
 
 Add `--seed 2`, or any other number, to try another back for the same front. The same chart and seed
 always give the same puzzle. In designs/, the crosses, house, boat and heart make short puzzles, and
 the tulip and star make long ones.
+
+## Printing
+
+Each sheet is one whole page, upright or on its side, with 10 mm blank at every edge. Print it at
+its true size (100%), and not "fit to page". The paper is the smallest of A4, A3, A2, A1 and A0 on
+which every stitch's number, on both sheets, is 6 points or more.
+
+| Paper | Roughly the largest grid, in holes across by holes down |
+|-|-|
+| A4 | 9 by 9, or 6 by 16, or a border of 19 by 4. All six samples fit. |
+| A3 | 13 by 13, or 9 by 26, or a border of 26 by 7 |
+
+A design may need larger paper if it's crowded, has curved back stitches, or has more than 50
+stitches, since the numbers from 100 up are set smaller. If even A0 is too small, the sheets are
+saved on A0, and the second line says to try a smaller grid.
 
 ## Drawing a design
 
@@ -52,8 +68,12 @@ block of stitches may need more than a quarter of them numbered.
 - The puzzle's labels are just those numbers, with no arrows. The key's labels number every stitch
   in order, and name the hole that its arrow should point to. Each sheet is handed its own labels,
   and is saved under its own name.
+- Both sheets are handed the same paper. Going by the sizes of their drawings and labels, it's the
+  smallest on which every label comes to 6 points inside the margins, and each page is turned so
+  that they do. They're found too large only if no paper will do, and are then handed A0.
 
-The proofs stop at the layout and the labels. Writing those as SVG is only tested.
+The proofs stop at the layout, the labels and the choice of paper. Writing those as SVG is only
+tested.
 
 **Checked on every run,** before anything is saved. It's proved that no sheets are made unless these
 checks pass, and that the first two test just what's said here. The third's measuring is only tested.
@@ -71,5 +91,8 @@ checks pass, and that the first two test just what's said here. The third's meas
 - The SVG: that it shows the layout and the labels, which way the arrows point, the key's list, and
   that nothing else on the puzzle gives the order away. test/solve_sheets.py measures the sheets of
   fixed and random charts, and solves the smaller ones from their pictures alone.
+- The page: that it has the chosen paper's size and is turned whichever way draws it larger, that
+  the drawing is centred inside its margins, and that the second line names that paper. The same
+  script measures this on every size of grid.
 - Saving, and that a key is never left beside another puzzle, even if a run is cut short or two run
   at once. Also that saving harms neither the named chart nor what a link in the folder leads to.

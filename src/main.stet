@@ -3,6 +3,7 @@ import cli
 import io
 import ./chart
 import ./panel
+import ./paper { Paper }
 import ./sheet
 
 // Makes a one-thread puzzle from a chart of front stitches.
@@ -46,6 +47,13 @@ fn save_sheets(options: Options, sheets: sheet.Sheets) {
   folder.save("key.svg", sheets.key_svg)
 }
 
+fn paper_advice(readable_on: Paper?) -> Text {
+  match readable_on {
+    some(size) => "Print both on {size.label} paper."
+    none => "Too large to read even on A0 paper: try a smaller grid."
+  }
+}
+
 fn main() -> u8 { run(panel.max_hole_gap) }
 
 fn run(widest_gap: Int) -> u8 {
@@ -68,5 +76,6 @@ fn run(widest_gap: Int) -> u8 {
   Console.print(
     "Saved puzzle.svg and key.svg: {made.stitches.size} stitches, {made.hints.size} numbered."
   )
+  Console.print(paper_advice(sheets.readable_on))
   0
 }

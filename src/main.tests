@@ -18,8 +18,10 @@ fn make_link(target: Path, at: Path) {
 test "it saves a puzzle and its key" with scenarios {
   with_tool(() => {
     source = each("dashes.txt", "-")
-    expect run_command("{source} sheets --title Dashes --seed 7", input: dashes)
-      == CommandResult { stdout: "Saved puzzle.svg and key.svg: 5 stitches, 1 numbered.\n" }
+    expect run_command("{source} sheets --title Dashes --seed 7", input: dashes) == CommandResult {
+      stdout: "Saved puzzle.svg and key.svg: 5 stitches, 1 numbered.\nPrint both on A4 paper.\n",
+    }
+
     sheets = sheet.make(chart.parse(dashes), 7, "Dashes")
     expect read_file("sheets/puzzle.svg") == sheets.puzzle_svg
     expect read_file("sheets/key.svg") == sheets.key_svg

@@ -121,6 +121,11 @@ table cloth_color(side: Side) -> Str {
 // A number to print on a stitch. In the key, it also points to the hole where the stitch ends.
 pub data Label { number: Int, toward: Hole? = none }
 
+// The font size and baseline of its number. Three digits are set smaller, to stay inside the ring.
+pub fn Label.size_and_baseline(self) -> (Int, Int) {
+  if @number < 100 { (14, 5) } else { (11, 4) }
+}
+
 // The panel's top left corner is at the origin.
 pub fn Panel.draw(self, side: Side, labels: Map<Stitch, Label>) -> Html {
   threads = @threads(side)
@@ -187,7 +192,7 @@ fn Panel.strand(self, curve: Curve, color: Str) -> Html {
 
 fn Panel.badge(self, thread: Thread, label: Label) -> Html {
   color = thread_color(thread.stitch.side)
-  (size, baseline) = if label.number < 100 { (14, 5) } else { (11, 4) }
+  (size, baseline) = label.size_and_baseline()
   arrow: Html = if label.toward is some(hole) { arrowhead(thread, hole, color) } else { "" }
   """
     <g class="number" transform="translate({@pixels(thread.label().x)} {@pixels(thread.label().y)})">

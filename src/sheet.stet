@@ -3,6 +3,7 @@ import markup
 import random
 import ./cloth { Design, Stitch }
 import ./panel { Label, Panel }
+import ./paper { Measures, Paper }
 import ./puzzle { Puzzle }
 
 // Lengths are in the picture's pixels.
@@ -18,6 +19,7 @@ pub type Sheets {
   pub readonly made: Puzzle,
   pub readonly puzzle_svg: Text,
   pub readonly key_svg: Text,
+  pub readonly readable_on: Paper?,  // If they can't be read on any, they're on A0.
 }
 
 pub type TooCrowded {}
@@ -34,15 +36,31 @@ pub TooCrowded is Shown {
 pub fn make(design: Design, seed: Int, title: Str, widest_gap: Int = panel.max_hole_gap) -> Sheets {
   claim if succeeds { puzzle.is_completion(result.made.stitches, design) }
   claim if succeeds { result.made.corner == design.corner }
-  claim if succeeds { puzzle_sheet(made: result.made) returned result.puzzle_svg }
-  claim if succeeds { key_sheet(made: result.made) returned result.key_svg }
+  claim if succeeds {
+    any puzzle_sheet(made: asked) returned question {
+      any key_sheet(made: answered) returned answer {
+        asked == result.made
+          and answered == result.made
+          and paper.is_right_choice(result.readable_on, [question.measures, answer.measures])
+          and page(question, result.readable_on else :a0) returned result.puzzle_svg
+          and page(answer, result.readable_on else :a0) returned result.key_svg
+      }
+    }
+  }
 
   var next_seed = seed, rng = random.new(seed)
   for _ in 0..max_backs {
     made = puzzle.make(design, next_seed)
     if Panel(made.corner, made.stitches, widest_gap) is some(sides) {
-      (puzzle_svg, key_svg) = (puzzle_sheet(made, sides, title), key_sheet(made, sides, title))
-      return Sheets { made, puzzle_svg, key_svg }
+      (question, answer) = (puzzle_sheet(made, sides, title), key_sheet(made, sides, title))
+      readable_on = paper.smallest_for([question.measures, answer.measures])
+      used = readable_on else :a0
+      return Sheets {
+        made,
+        puzzle_svg: page(question, used),
+        key_svg: page(answer, used),
+        readable_on,
+      }
     }
 
     next_seed = rng.below(Int.max_value())
@@ -80,9 +98,9 @@ fn key_labels(made: Puzzle) -> Map<Stitch, Label> {
   labels
 }
 
-fn puzzle_sheet(made: Puzzle, sides: Panel, title: Str) -> Text {
+fn puzzle_sheet(made: Puzzle, sides: Panel, title: Str) -> Drawing {
   proved require is_permutation(sides.stitches, made.stitches), sides.corner == made.corner
-  claim before page(labels: shown) { puzzle_labels(made) returned shown }
+  claim before draw(labels: shown) { puzzle_labels(made) returned shown }
 
   count = made.stitches.size
   rules: List<Text> = [
@@ -93,12 +111,12 @@ fn puzzle_sheet(made: Puzzle, sides: Panel, title: Str) -> Text {
   ]
   var lines = List<Html>()
   for at, rule in rules { lines.push("<text y='{at * line_height}'>{rule}</text>\n") }
-  page(sides, title, puzzle_labels(made), Footer { lines, height: rules.size * line_height })
+  draw(sides, title, puzzle_labels(made), Footer { lines, height: rules.size * line_height })
 }
 
-fn key_sheet(made: Puzzle, sides: Panel, title: Str) -> Text {
+fn key_sheet(made: Puzzle, sides: Panel, title: Str) -> Drawing {
   proved require is_permutation(sides.stitches, made.stitches), sides.corner == made.corner
-  claim before page(labels: shown) { key_labels(made) returned shown }
+  claim before draw(labels: shown) { key_labels(made) returned shown }
 
   rows = made.key.size.ceil_div(content_width(sides) / list_column_width)
   var lines = List<Html>()
@@ -114,7 +132,7 @@ fn key_sheet(made: Puzzle, sides: Panel, title: Str) -> Text {
       """)
   }
 
-  page(sides, "{title}: the key", key_labels(made), Footer { lines, height: rows * line_height })
+  draw(sides, "{title}: the key", key_labels(made), Footer { lines, height: rows * line_height })
 }
 
 // What goes under the cloth. Its first baseline is at the origin.
@@ -145,16 +163,20 @@ fn size_to_fit(title: Str, room: Int) -> F64 {
   if width * max_title_size <= F64(room) { max_title_size } else { F64(room) / width }
 }
 
-fn page(sides: Panel, title: Str, labels: Map<Stitch, Label>, footer: Footer) -> Text {
+// A sheet before it's put on paper.
+data Drawing { title: Text, measures: Measures, shapes: Html }
+
+fn draw(sides: Panel, title: Str, labels: Map<Stitch, Label>, footer: Footer) -> Drawing {
+  claim every _, label in labels {
+    result.measures.number_sizes.has(label.size_and_baseline().0)
+  }
+
   (back_x, back_y) = back_offset(sides)
   footer_y = heading_height + back_y + sides.height() + margin
   (width, height) = (content_width(sides) + 2 * margin, footer_y + footer.height + margin / 2)
   title_size = size_to_fit(title, content_width(sides)).to_fixed(2)
-  svg: Html = """
-    <svg xmlns="http://www.w3.org/2000/svg" viewBox="0 0 {width} {height}"
-      font-family="Georgia, 'Times New Roman', serif" font-size="18" fill="#33291f">
-    <title>{title}</title>
-    <rect width="{width}" height="{height}" fill="#fff"/>
+  number_sizes = labels.map((_, label) => label.size_and_baseline().0)
+  shapes: Html = """
     <text x="{margin}" y="68" font-size="{title_size}">{title}</text>
     <g transform="translate({margin} {heading_height})">
     {sides.draw(:front, labels)}
@@ -164,7 +186,32 @@ fn page(sides: Panel, title: Str, labels: Map<Stitch, Label>, footer: Footer) ->
     </g>
     <g class="footer" transform="translate({margin} {footer_y})">
     {footer.lines}</g>
+    """
+  Drawing { title, measures: Measures { width, height, number_sizes }, shapes }
+}
+
+// Puts a drawing on a page of true size. The viewer scales the inner svg to fit inside the margins,
+// and shows nothing of it outside them.
+fn page(drawing: Drawing, used: Paper) -> Text {
+  whole = used.page_for(drawing.measures)
+  room = whole.room()
+  contents: Html = """
+    <title>{drawing.title}</title>
+    <rect width="{whole.width}" height="{whole.height}" fill="#fff"/>
+    <svg x="{paper.margin}" y="{paper.margin}" width="{room.width}" height="{room.height}"
+      viewBox="0 0 {drawing.measures.width} {drawing.measures.height}" preserveAspectRatio="xMidYMin meet"
+      font-family="Georgia, 'Times New Roman', serif" font-size="18" fill="#33291f">
+    {drawing.shapes}
+    </svg>
+    """
+
+  // Without the @page rule, a browser would print on its usual paper, with margins of its own. An
+  // Html can't have a style inside an svg, so this part is a Text, which escapes nothing.
+  """
+    <svg xmlns="http://www.w3.org/2000/svg" width="{whole.width}mm" height="{whole.height}mm"
+      viewBox="0 0 {whole.width} {whole.height}">
+    <style>@page \{ size: {whole.width}mm {whole.height}mm; margin: 0 }</style>
+    {contents.xml()}
     </svg>\n
     """
-  svg.xml()
 }

@@ -50,14 +50,15 @@ test "a design that's too crowded with any back gets no sheets" {
   expect make(chart.parse("o-o\n|X|\no-o"), 1, "", widest_gap: 88) fails TooCrowded {}
 }
 
-// Returns the title's font size, and the room from where it starts to the edge of the page.
-fn title_size_and_room(svg: Str) -> (F64, F64) {
-  (number_after(svg, `y="68" font-size="`), number_after(svg, `<rect width="`) - F64(margin))
+// Returns the title's font size, and the room from where it starts to the edge of the drawing.
+fn title_size_and_room(sheet: Str) -> (F64, F64) {
+  (_, some(svg)) = sheet.cut_text("<svg x=") else panic("no drawing")
+  (number_after(svg, `y="68" font-size="`), number_after(svg, `viewBox="0 0 `) - F64(margin))
 }
 
 fn number_after(svg: Str, start: Str) -> F64 {
   (_, some(rest)) = svg.cut_text(start) else panic("no such attribute")
-  rest.cut('"').0.to_float() else panic("not a number")
+  rest.cut('"').0.cut(' ').0.to_float() else panic("not a number")
 }
 
 test "a long title in Japanese stays on the page" {
