@@ -138,19 +138,65 @@ test "a chart that's one of the sheets is kept, however the paths are spelled" w
 }
 
 // Both sheets have to be pages of this many millimetres.
-fn expect_pages(width: Int, height: Int) {
-  for svg in [read_file("sheets/puzzle.svg"), read_file("sheets/key.svg")] {
-    expect svg is some(text)
-      and text.cut('>').0.contains("width=\"{width}mm\" height=\"{height}mm\"")
+fn expect_sheets(text: Str, counts: Str, advice: Str, width: Int, height: Int) {
+  scenarios.write_file("chart.txt", text)
+  expect run_command("chart.txt sheets")
+    == CommandResult { stdout: "Saved puzzle.svg and key.svg: {counts}.\n{advice}\n" }
+  for saved in [read_file("sheets/puzzle.svg"), read_file("sheets/key.svg")] {
+    expect saved is some(svg)
+      and svg.cut('>').0.contains("width=\"{width}mm\" height=\"{height}mm\"")
   }
 }
 
 test "a frame of 13 by 13 holes is too small to read on A4, and goes on A3" with scenarios {
+  frame = samples.frame(13, 13, length: 4)
   with_tool(() => {
-    expect run_command("- sheets", input: samples.frame(13, 13, length: 4)) == CommandResult {
-      stdout: "Saved puzzle.svg and key.svg: 23 stitches, 1 numbered.\nPrint both on A3 paper.\n",
-    }
-
-    expect_pages(420, 297)
+    expect_sheets(frame, "23 stitches, 1 numbered", "Print both on A3 paper.", 420, 297)
   })
+}
+
+const star: Str = embed "../designs/star.txt"
+
+test "the star goes on A4, on its side" with scenarios {
+  with_tool(() => {
+    expect_sheets(star, "47 stitches, 9 numbered", "Print both on A4 paper.", 297, 210)
+  })
+}
+
+test "a tall frame goes on A4, upright" with scenarios {
+  frame = samples.frame(16, 2, length: 5)
+  with_tool(() => {
+    expect_sheets(frame, "15 stitches, 2 numbered", "Print both on A4 paper.", 210, 297)
+  })
+}
+
+test "a frame of 14 by 14 holes, with numbers from 100 up, goes on A2" with scenarios {
+  frame = samples.frame(14, 14, length: 1)
+  with_tool(() => {
+    expect_sheets(frame, "103 stitches, 1 numbered", "Print both on A2 paper.", 594, 420)
+  })
+}
+
+test "a frame around the largest grid goes on A1" with scenarios {
+  frame = samples.frame(26, 26, length: 25)
+  with_tool(() => {
+    expect_sheets(frame, "7 stitches, 2 numbered", "Print both on A1 paper.", 841, 594)
+  })
+}
+
+test "a tangle on the largest grid is saved on A0, with a warning" with scenarios {
+  tangle = [
+    `o-o---o-o`,
+    `|X|\ /|X|`,
+    `o-o-o-o-o`,
+    `|\ X|X X|`,
+    `| X o X o`,
+    `|/ \|X X|`,
+    `o---o-o-o`,
+    `|\ /|X|X|`,
+    `o-o-o-o-o`,
+  ]
+  text = tangle.join("\n") + "\n".repeat(42) + ".\n".pad_start(52)
+  warning = "Too large to read even on A0 paper: try a smaller grid."
+  with_tool(() => expect_sheets(text, "95 stitches, 24 numbered", warning, 1189, 841))
 }

@@ -78,3 +78,22 @@ test "a title of any length and letter is shown whole, on both sheets" {
     expect 0.0 < size * width * F64(length) < room
   }
 }
+
+test "the samples all go on A4" {
+  for design in samples.all() { expect make(design, 1, "").readable_on == :a4 }
+}
+
+test "a title that's set tiny doesn't call for larger paper" {
+  expect running_stitch("W".repeat(2000)).readable_on == :a4
+}
+
+test "a grid that fits A3 needs A2 once its key has numbers from 100 up" {
+  expect make(chart.parse(samples.frame(15, 13, length: 2)), 1, "").readable_on == :a3
+  expect make(chart.parse(samples.frame(15, 13, length: 1)), 1, "").readable_on == :a2
+}
+
+test "a key with a long list is upright, though its puzzle is on its side" {
+  sheets = make(chart.parse(samples.frame(5, 3, length: 1)), 1, "")
+  expect sheets.puzzle_svg.contains(`width="297mm" height="210mm"`)
+  expect sheets.key_svg.contains(`width="210mm" height="297mm"`)
+}

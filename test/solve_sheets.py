@@ -207,6 +207,7 @@ def best_way_up(drawing, paper):
 def can_be_read_on(drawing, paper):
     scale = scale_on(drawing, *best_way_up(drawing, paper))
     sizes = [Fraction(badge[-1].get("font-size")) for badge in with_class(drawing, "number")]
+    sizes.append(Fraction(drawing.get("font-size")))  # The key's list is set in this.
     return min(sizes) * scale >= SIX_POINTS
 
 
