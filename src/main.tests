@@ -200,3 +200,12 @@ test "a tangle on the largest grid is saved on A0, with a warning" with scenario
   warning = "Too large to read even on A0 paper: try a smaller grid."
   with_tool(() => expect_sheets(text, "95 stitches, 24 numbered", warning, 1189, 841))
 }
+
+const too_long = "one-thread: a chart can be at most 20000 bytes\n"
+
+test "20001 dashes are refused for their length, ahead of their mistake" with scenarios {
+  with_tool(() => {
+    scenarios.write_file("chart.txt", "-".repeat(20001))
+    expect run_command("chart.txt sheets") == CommandResult { exit_code: 1, stderr: too_long }
+  })
+}
