@@ -16,6 +16,24 @@ data Options {
 
 Options is cli.Cli { chart as "CHART", folder as "FOLDER" }
 
+// Input is read just once, by a call that stops one byte past its limit.
+claim before io.Reader.read_all(_, max_bytes) {
+  max_bytes == 20_000 and not io.Reader.read_all called
+}
+
+claim never uses Stdin except [io.reader_or_stdin, io.Reader.read_all]
+
+claim never uses files except [
+  io.reader_or_stdin,
+  io.Reader.read_all,
+  io.stat,
+  io.Folder.open_or_create,
+  io.Folder.lock,
+  io.Folder.stat,
+  io.Folder.remove,
+  io.Folder.save,
+]
+
 fn read_chart(file: cli.FileOrDash) -> Text {
   reader = io.reader_or_stdin(file.path())
   reader.read_all().utf8_lossy()
