@@ -14,8 +14,6 @@
   of 4.4 and 2.3 points. So the ink stops short of the 10 mm margins, and a narrow cloth is left of
   centre, in line with the text. Without the border, numbers would be 2 to 10% larger, and a design
   that just misses a paper would fit it.
-- **Should a chart's file have a largest size?** Here it has none. A real chart is under 3 KB, but 20
-  MB of strokes takes 1.5 GB of memory to refuse, and endless input is read until memory runs out.
 
 ## Rules that must always hold
 1. The front of the puzzle is my design, with no stitch added, moved or left out.
@@ -44,6 +42,7 @@
   folder may be left with a puzzle and no key. Runs that share a folder take turns.
 - A run is refused if the chart that it names is the folder's puzzle.svg or key.svg. That isn't
   checked for a chart on standard input.
-- The exit code is 1 for a mistake in the chart or a design that's too crowded, 2 for a wrong option
-  or a chart that can't be read or would be replaced, and 3 if the sheets can't be saved. If only the
-  closing lines can't be printed, it's 101, or 141 for a closed pipe, and the sheets are saved.
+- The exit code is 1 for a mistake in the chart, a chart that's too long or a design that's too
+  crowded, 2 for a wrong option or a chart that can't be read or would be replaced, and 3 if the
+  sheets can't be saved. Sheets that are too large even for A0 still give 0. If only the closing
+  lines can't be printed, it's 101, or 141 for a closed pipe, and the sheets are saved.

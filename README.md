@@ -48,6 +48,8 @@ A chart is a text file, or `-` for standard input:
 - A stitch is a straight run of `-`, `|`, `/` or `\` from one hole to another. `X` is two diagonals
   that cross. So `o-o-o` is two stitches, and `o---o` is one long one.
 - A design has 2 to 60 stitches, on up to 26 by 26 holes. Its parts needn't touch.
+- A chart has at most 20000 bytes, counting every one. A longer one is refused at once, ahead of any
+  mistake in it.
 
 The samples take well under a second. A design of 60 stitches usually takes a few seconds, but a
 tangled one can take 40 or more, and there's no time limit. Outlines make the best puzzles. A solid
@@ -72,6 +74,8 @@ block of stitches may need more than a quarter of them numbered.
   smallest on which every label comes to 6 points inside the margins, and each page is turned so
   that they do. They're found too large only if no paper will do, and are then handed A0.
 
+It's also proved that no run reads more than 20001 bytes of its input.
+
 The proofs stop at the layout, the labels and the choice of paper. Writing those as SVG is only
 tested.
 
@@ -86,7 +90,7 @@ checks pass, and that the first two test just what's said here. The third's meas
 
 **Only tested:**
 - That every good chart is accepted, with a grid that reaches its farthest holes, and that a mistake
-  is reported in the right place.
+  is reported in the right place. Also that one of over 20000 bytes is refused, and nothing saved.
 - That a puzzle is found which can be drawn clearly, and how soon.
 - The SVG: that it shows the layout and the labels, which way the arrows point, the key's list, and
   that nothing else on the puzzle gives the order away. test/solve_sheets.py measures the sheets of

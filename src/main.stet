@@ -34,9 +34,11 @@ claim never uses files except [
   io.Folder.save,
 ]
 
+const max_chart_bytes = 20_000
+
 fn read_chart(file: cli.FileOrDash) -> Text {
   reader = io.reader_or_stdin(file.path())
-  reader.read_all().utf8_lossy()
+  reader.read_all(max_chart_bytes).utf8_lossy()
 }
 
 type ChartInTheWay {}
@@ -76,7 +78,14 @@ fn main() -> u8 { run(panel.max_hole_gap) }
 
 fn run(widest_gap: Int) -> u8 {
   options = cli.read<Options>("one-thread") catch e { return cli.report(e) }
-  text = read_chart(options.chart) catch e { return io.report(2, "one-thread: {e}") }
+  text = read_chart(options.chart) catch e {
+    if e.reason is :too_large {
+      return io.report(1, "one-thread: a chart can be at most {max_chart_bytes} bytes")
+    }
+
+    return io.report(2, "one-thread: {e}")
+  }
+
   design = chart.parse(text) catch e { return io.report(1, "one-thread: {e}") }
   sheets = sheet.make(design, options.seed, options.title, widest_gap) catch e {
     return io.report(1, "one-thread: {e}")
