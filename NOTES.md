@@ -1,19 +1,10 @@
 # Notes
 
 ## Open questions
-- **How small is "a small design"?** Showing that only one route fits takes time that grows
-  exponentially with the design, so there has to be a largest one. README.md gives the size. A slow
-  design is waited for in silence. A time limit would make the result depend on the machine.
-- **Must the thread begin and end on the front?** Here it does, so the back always has one stitch
-  fewer than the front. The loose ends aren't stitches, and aren't drawn.
-- **Which way is the cloth turned over?** Here it's from left to right, like the page of a book.
-- **What if a design can't be drawn clearly?** Here it's refused, which seems better than a puzzle
-  that can't be read. No such chart is known. The distances that count as clear are my own choice,
-  and are in src/legibility.stet.
 - **Is the drawing's own white border part of the drawing?** Here it is, as in the ticket's figures
   of 4.4 and 2.3 points. So the ink stops short of the 10 mm margins, and a narrow cloth is left of
-  centre, in line with the text. Without the border, numbers would be 2 to 10% larger, and a design
-  that just misses a paper would fit it.
+  centre, in line with the text. Without the border, numbers would be a few percent larger, and a
+  design that just misses a paper would fit it.
 
 ## Rules that must always hold
 1. The front of the puzzle is my design, with no stitch added, moved or left out.
@@ -23,8 +14,16 @@
 5. The back is drawn as I'd see it with the cloth turned over.
 6. I can tell every stitch from the others, and see which stitch a number belongs to.
 7. Nothing on the puzzle but its numbers gives the order away.
+8. When I print on the paper that it names, everything is inside the margins, and no stitch's number
+   is under 6 points.
+9. I'm never sent to larger paper than the drawing needs.
+10. No input, however long, is read much past the limit of 20000 bytes.
 
 ## Other rules
+- The thread begins and ends on the front, so the back always has one stitch fewer. The loose ends
+  aren't stitches, and aren't drawn.
+- The cloth is turned over from left to right, like the page of a book.
+- A chart may begin with one byte-order mark. Two are refused.
 - A route sewn backward is another route, so every puzzle has at least one number.
 - Stitch 1 isn't always numbered, since that number is often not needed.
 - A back stitch can have any length and slope, and may lie right behind a front stitch. It only uses
