@@ -71,8 +71,8 @@ block of stitches may need more than a quarter of them numbered.
   in order, and name the hole that its arrow should point to. Each sheet is handed its own labels,
   and is saved under its own name.
 - Both sheets are handed the same paper. Going by the sizes of their drawings and labels, it's the
-  smallest on which every label comes to 6 points inside the margins, and each page is turned so
-  that they do. They're found too large only if no paper will do, and are then handed A0.
+  smallest on which, upright or on its side, every label comes to 6 points inside the margins.
+  They're found too large only if no paper will do, and are then handed A0.
 
 It's also proved that no run reads more than 20001 bytes of its input.
 

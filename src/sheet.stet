@@ -101,6 +101,7 @@ fn key_labels(made: Puzzle) -> Map<Stitch, Label> {
 fn puzzle_sheet(made: Puzzle, sides: Panel, title: Str) -> Drawing {
   proved require is_permutation(sides.stitches, made.stitches), sides.corner == made.corner
   claim before draw(labels: shown) { puzzle_labels(made) returned shown }
+  claim draw returned result
 
   count = made.stitches.size
   rules: List<Text> = [
@@ -117,6 +118,7 @@ fn puzzle_sheet(made: Puzzle, sides: Panel, title: Str) -> Drawing {
 fn key_sheet(made: Puzzle, sides: Panel, title: Str) -> Drawing {
   proved require is_permutation(sides.stitches, made.stitches), sides.corner == made.corner
   claim before draw(labels: shown) { key_labels(made) returned shown }
+  claim draw returned result
 
   rows = made.key.size.ceil_div(content_width(sides) / list_column_width)
   var lines = List<Html>()
@@ -169,6 +171,10 @@ data Drawing { title: Text, measures: Measures, shapes: Html }
 fn draw(sides: Panel, title: Str, labels: Map<Stitch, Label>, footer: Footer) -> Drawing {
   claim every _, label in labels {
     result.measures.number_sizes.has(label.size_and_baseline().0)
+  }
+
+  claim every size in result.measures.number_sizes {
+    any _, label in labels { size == label.size_and_baseline().0 }
   }
 
   (back_x, back_y) = back_offset(sides)
