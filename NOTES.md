@@ -1,10 +1,7 @@
 # Notes
 
 ## Open questions
-- **Is the drawing's own white border part of the drawing?** Here it is, as in the ticket's figures
-  of 4.4 and 2.3 points. So the ink stops short of the 10 mm margins, and a narrow cloth is left of
-  centre, in line with the text. Without the border, numbers would be a few percent larger, and a
-  design that just misses a paper would fit it.
+None.
 
 ## Rules that must always hold
 1. The front of the puzzle is my design, with no stitch added, moved or left out.
@@ -18,6 +15,11 @@
    is under 6 points.
 9. I'm never sent to larger paper than the drawing needs.
 10. No input, however long, is read much past the limit of 20000 bytes.
+11. The level is true: the method settles every stitch as the key has it within that level's limit,
+    if it has one, and within no easier level's.
+12. With the nudges I can finish within the easy limit, and none tells me what I could already have
+    settled.
+13. The printed seed, without `--level`, gives me the same three files.
 
 ## Other rules
 - The thread begins and ends on the front, so the back always has one stitch fewer. The loose ends
@@ -33,15 +35,25 @@
   the design is refused and nothing is saved.
 - On the key, each number has an arrow that points along its thread, the way the needle goes.
 - The back is drawn beside the front, or below it if the cloth is more than twice as wide as tall.
+- The white border is part of the drawing. So the ink stops short of the 10 mm margins, and a narrow
+  cloth is left of centre, in line with the text.
+- The puzzle's level is on a line below its rules, in that border. The key doesn't show it.
+- A nudge may be for a printed number, to give its direction. A later nudge may make an earlier one
+  needless.
+- With `--level`, a seed that's too crowded is passed over, but counts as one of the 100. If they all
+  are, the message is the one for a crowded design. If two levels are equally near the one that
+  wasn't found, the easier is named, with its lowest seed.
 - A drawing that doesn't fill its page's height is at the top.
 - A long title is set smaller, to stay on one line of the page. If a font is so wide that it would
   still reach the margin, it's cut off there.
-- A run makes its folder if need be, and replaces any puzzle.svg and key.svg there. If either is a
-  link, the link is replaced, and what it leads to is left alone. If saving fails partway, the
-  folder may be left with a puzzle and no key. Runs that share a folder take turns.
-- A run is refused if the chart that it names is the folder's puzzle.svg or key.svg. That isn't
-  checked for a chart on standard input.
-- The exit code is 1 for a mistake in the chart, a chart that's too long or a design that's too
-  crowded, 2 for a wrong option or a chart that can't be read or would be replaced, and 3 if the
-  sheets can't be saved. Sheets that are too large even for A0 still give 0. If only the closing
-  lines can't be printed, it's 101, or 141 for a closed pipe, and the sheets are saved.
+- A run that has a puzzle makes its folder if need be, and replaces any puzzle.svg, key.svg and
+  nudges.txt there. If one is a link, the link is replaced, and what it leads to is left alone. If
+  saving fails partway, the folder may be left with a puzzle that lacks its key or its nudges, but
+  never with another puzzle's. Runs that share a folder take turns.
+- A run is refused if the chart that it names is one of those three files. That isn't checked for a
+  chart on standard input.
+- The exit code is 1 for a mistake in the chart, a chart that's too long, a design that's too
+  crowded or a level that isn't found, 2 for a wrong option or a chart that can't be read or would
+  be replaced, and 3 if the files can't be saved. Sheets that are too large even for A0 still
+  give 0. If only the closing lines can't be printed, it's 101, or 141 for a closed pipe, and the
+  files are saved.
