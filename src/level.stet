@@ -1,0 +1,23 @@
+// Grades a puzzle by how many trails it takes to solve.
+import ./puzzle { Puzzle }
+import ./trails
+
+// From the easiest up.
+pub type Level = easy | medium | hard | fiendish
+
+const easy_limit = 5
+const medium_limit = 20
+const hard_limit = 80
+
+pub fn Level.of(made: Puzzle) -> Level {
+  if is_solved_within(made, easy_limit) { return :easy }
+  if is_solved_within(made, medium_limit) { return :medium }
+  if is_solved_within(made, hard_limit) { return :hard }
+  :fiendish
+}
+
+fn is_solved_within(made: Puzzle, limit: Size) -> Bool {
+  var settled = trails.nothing_settled(made)
+  trails.settle(made, edit settled, limit)
+  settled.all(pass => pass is not none)
+}
