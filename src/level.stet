@@ -5,7 +5,7 @@ import ./trails
 // From the easiest up.
 pub type Level = easy | medium | hard | fiendish
 
-const easy_limit = 5
+pub const easy_limit = 5
 const medium_limit = 20
 const hard_limit = 80
 

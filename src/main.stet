@@ -9,7 +9,7 @@ import ./sheet
 // Makes a one-thread puzzle from a chart of front stitches.
 data Options {
   chart: cli.FileOrDash,                       // the front design, or - for standard input
-  folder: cli.File,                            // where to save puzzle.svg and key.svg
+  folder: cli.File,                            // where to save puzzle.svg, key.svg and nudges.txt
   title: Text = "One Thread, Front and Back",  // the heading of both sheets
   seed: Int = 1,                               // try another number for another back
 }
@@ -45,7 +45,7 @@ type ChartInTheWay {}
 
 fn is_a_sheet(file: Path, folder: io.Folder) -> Bool {
   stat = io.stat(file) else return false
-  ["puzzle.svg", "key.svg"].any(
+  ["puzzle.svg", "key.svg", "nudges.txt"].any(
     name => folder.stat(name) is some(saved) and saved.is_same_file(stat)
   )
 }
@@ -54,17 +54,20 @@ fn save_sheets(options: Options, sheets: sheet.Sheets) {
   claim before io.Folder.save(_, name, contents) {
     (name == "puzzle.svg" and contents == sheets.puzzle_svg.bytes)
       or (name == "key.svg" and contents == sheets.key_svg.bytes)
+      or (name == "nudges.txt" and contents == sheets.nudges_text().bytes)
   }
 
   folder = io.Folder.open_or_create(options.folder.path())
   _lock = folder.lock()
   if options.chart.path() is some(file) and is_a_sheet(file, folder) { fail ChartInTheWay {} }
 
-  // The old key goes first, so that a run that's cut short can't leave it beside a new puzzle.
+  // These go first, so that a run that's cut short can't leave them beside a new puzzle.
+  folder.remove("nudges.txt")
   folder.remove("key.svg")
   if folder.stat("puzzle.svg")?.kind == :link { folder.remove("puzzle.svg") }
   folder.save("puzzle.svg", sheets.puzzle_svg)
   folder.save("key.svg", sheets.key_svg)
+  folder.save("nudges.txt", sheets.nudges_text())
 }
 
 fn paper_advice(readable_on: Paper?) -> Text {
@@ -99,10 +102,8 @@ fn run(widest_gap: Int) -> u8 {
     }
   }
 
-  made = sheets.made
-  Console.print(
-    "Saved puzzle.svg and key.svg: {made.stitches.size} stitches, {made.hints.size} numbered."
-  )
+  counts = "{sheets.made.stitches.size} stitches, {sheets.made.hints.size} numbered"
+  Console.print("Saved puzzle.svg, key.svg and nudges.txt: {counts}.")
   Console.print(paper_advice(sheets.readable_on))
   0
 }

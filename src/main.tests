@@ -15,29 +15,43 @@ fn make_link(target: Path, at: Path) {
   })
 }
 
+fn saved_files() -> (Text?, Text?, Text?) {
+  (read_file("sheets/puzzle.svg"), read_file("sheets/key.svg"), read_file("sheets/nudges.txt"))
+}
+
 test "it saves a puzzle and its key" with scenarios {
   with_tool(() => {
     source = each("dashes.txt", "-")
     expect run_command("{source} sheets --title Dashes --seed 7", input: dashes) == CommandResult {
-      stdout: "Saved puzzle.svg and key.svg: 5 stitches, 1 numbered.\nPrint both on A4 paper.\n",
+      stdout: "Saved puzzle.svg, key.svg and nudges.txt: 5 stitches, 1 numbered.\nPrint both on A4 paper.\n",
     }
 
     sheets = sheet.make(chart.parse(dashes), 7, "Dashes")
     expect read_file("sheets/puzzle.svg") == sheets.puzzle_svg
     expect read_file("sheets/key.svg") == sheets.key_svg
+    expect read_file("sheets/nudges.txt") == ""
+  })
+}
+
+test "nudges are saved, and an easy puzzle's empty file replaces them" with scenarios {
+  with_tool(() => {
+    expect run_command("- sheets", input: samples.house).exit_code == 0
+    expect read_file("sheets/nudges.txt") == "1 front C1 to A3\n6 back C4 to E3\n"
+    expect run_command("dashes.txt sheets").exit_code == 0
+    expect read_file("sheets/nudges.txt") == ""
   })
 }
 
 test "a mistake in the chart is reported, and the last sheets are kept" with scenarios {
   with_tool(() => {
     expect run_command("dashes.txt sheets").exit_code == 0
-    before = (read_file("sheets/puzzle.svg"), read_file("sheets/key.svg"))
+    before = saved_files()
     expect run_command("- sheets", input: "o-o-") == CommandResult {
       exit_code: 1,
       stderr: "one-thread: line 1, character 4: this stroke doesn't run straight from one hole to another\n",
     }
 
-    expect (read_file("sheets/puzzle.svg"), read_file("sheets/key.svg")) == before
+    expect saved_files() == before
   })
 }
 
@@ -45,13 +59,13 @@ test "a mistake in the chart is reported, and the last sheets are kept" with sce
 test "a design that's too crowded is reported, and the last sheets are kept" with scenarios {
   scenarios.run(() => run(widest_gap: 88), autostart: false, scene: () => {
     expect run_command("- sheets", input: dashes).exit_code == 0
-    before = (read_file("sheets/puzzle.svg"), read_file("sheets/key.svg"))
+    before = saved_files()
     expect run_command("- sheets", input: "o-o\n|X|\no-o") == CommandResult {
       exit_code: 1,
       stderr: "one-thread: the stitches are too crowded to read, with each of 8 backs: try another --seed or a simpler design\n",
     }
 
-    expect (read_file("sheets/puzzle.svg"), read_file("sheets/key.svg")) == before
+    expect saved_files() == before
   })
 }
 
@@ -67,18 +81,25 @@ test "a file that can't be read or saved has its own exit code" with scenarios {
   })
 }
 
-test "two runs at once can't leave one's puzzle beside the other's key" with scenarios {
-  with_tool(() => check_concurrent("dashes.txt sheets", "- sheets", second_input: "o-o o-o"))
+test "two runs at once can't leave one's puzzle beside the other's key or nudges" with scenarios {
+  other = each("o-o o-o", samples.house)
+  with_tool(() => check_concurrent("dashes.txt sheets", "- sheets", second_input: other))
 }
 
-test "a run that's cut short can't leave a key beside another puzzle" with scenarios {
-  pairs = [dashes, "o-o o-o"].map(text => sheet.make(chart.parse(text), 1, "T"))
+test "a run that's cut short can't leave a key or nudges beside another puzzle" with scenarios {
+  earlier = each("o-o o-o", samples.house)
+  sets = [dashes, earlier].map(text => sheet.make(chart.parse(text), 1, "T"))
   with_tool(() => {
-    expect run_command("- sheets --title T", input: "o-o o-o").exit_code == 0
+    expect run_command("- sheets --title T", input: earlier).exit_code == 0
     finished = simulate(() => run_command("dashes.txt sheets --title T").exit_code == 0)
-    (saved, key) = (read_file("sheets/puzzle.svg"), read_file("sheets/key.svg"))
-    expect pairs.any(pair => saved == pair.puzzle_svg and (key is none or key == pair.key_svg))
-    expect not finished or key == pairs[0].key_svg
+    (saved, key, nudges) = saved_files()
+    expect sets.any(set => {
+      saved == set.puzzle_svg
+        and (key is none or key == set.key_svg)
+        and (nudges is none or nudges == set.nudges_text())
+    })
+
+    expect not finished or (key == sets[0].key_svg and nudges == "")
   })
 }
 
@@ -92,34 +113,37 @@ test "a link to an earlier puzzle is replaced, and that puzzle stays with its ke
   })
 }
 
-// To an earlier sheet, its folder, either new sheet, nothing, and a file outside the folder.
+// To an earlier sheet, its folder, each new file, nothing, and a file outside the folder.
 fn each_link_target() -> Path {
-  each("may/old.svg", "may", "puzzle.svg", "key.svg", "lost.svg", "../dashes.txt")
+  each("may/old.svg", "may", "puzzle.svg", "key.svg", "nudges.txt", "lost.svg", "../dashes.txt")
 }
 
-test "wherever the old sheets lead, a run saves its two and changes nothing else" with scenarios {
+test "wherever the old sheets lead, a run saves its three and changes nothing else" with scenarios {
   sheets = sheet.make(chart.parse("o-o o-o"), 1, "T")
   with_tool(() => {
     scenarios.write_file("sheets/may/old.svg", "old")
     if each(true, false) { make_link(each_link_target(), at: "sheets/puzzle.svg") }
     if each(true, false) { make_link(each_link_target(), at: "sheets/key.svg") }
+    if each(true, false) { make_link(each_link_target(), at: "sheets/nudges.txt") }
     expect run_command("- sheets --title T", input: "o-o o-o").exit_code == 0
     expect read_file("sheets/puzzle.svg") == sheets.puzzle_svg
     expect read_file("sheets/key.svg") == sheets.key_svg
+    expect read_file("sheets/nudges.txt") == ""
     expect read_file("sheets/may/old.svg") == "old" and read_file("dashes.txt") == dashes
     expect read_file("sheets/lost.svg") is none
   })
 }
 
-test "a chart isn't overwritten by its own key" with scenarios {
+test "a chart isn't overwritten by its own key or nudges" with scenarios {
+  name = each("key.svg", "nudges.txt")
   with_tool(() => {
-    scenarios.write_file("sheets/key.svg", dashes)
-    expect run_command("sheets/key.svg sheets") == CommandResult {
+    scenarios.write_file("sheets/{name}", samples.house)
+    expect run_command("sheets/{name} sheets") == CommandResult {
       exit_code: 2,
       stderr: "one-thread: a sheet would replace the chart: choose another folder\n",
     }
 
-    expect read_file("sheets/key.svg") == dashes
+    expect read_file("sheets/{name}") == samples.house
   })
 }
 
@@ -127,13 +151,15 @@ test "a chart that's one of the sheets is kept, however the paths are spelled" w
   with_tool(() => {
     scenarios.write_file("sheets/puzzle.svg", dashes)
     scenarios.write_file("sheets/key.svg", dashes)
+    scenarios.write_file("sheets/nudges.txt", dashes)
     make_link("sheets", at: "linked")
     make_link("sheets/puzzle.svg", at: "puzzle.svg")
     make_link("sheets/key.svg", at: "key.svg")
-    source = each("sheets/", "linked/", "") + each("puzzle.svg", "key.svg")
+    make_link("sheets/nudges.txt", at: "nudges.txt")
+    source = each("sheets/", "linked/", "") + each("puzzle.svg", "key.svg", "nudges.txt")
     folder = each("sheets", "./sheets/", "linked")
     expect run_command("{source} {folder}").exit_code == 2
-    expect read_file("sheets/puzzle.svg") == dashes and read_file("sheets/key.svg") == dashes
+    expect saved_files() == (dashes, dashes, dashes)
   })
 }
 
@@ -141,7 +167,7 @@ test "a chart that's one of the sheets is kept, however the paths are spelled" w
 fn expect_sheets(text: Str, counts: Str, advice: Str, width: Int, height: Int) {
   scenarios.write_file("chart.txt", text)
   expect run_command("chart.txt sheets")
-    == CommandResult { stdout: "Saved puzzle.svg and key.svg: {counts}.\n{advice}\n" }
+    == CommandResult { stdout: "Saved puzzle.svg, key.svg and nudges.txt: {counts}.\n{advice}\n" }
   for saved in [read_file("sheets/puzzle.svg"), read_file("sheets/key.svg")] {
     expect saved is some(svg)
       and svg.cut('>').0.contains("width=\"{width}mm\" height=\"{height}mm\"")
@@ -155,11 +181,9 @@ test "a frame of 13 by 13 holes is too small to read on A4, and goes on A3" with
   })
 }
 
-const star: Str = embed "../designs/star.txt"
-
 test "the star goes on A4, on its side" with scenarios {
   with_tool(() => {
-    expect_sheets(star, "47 stitches, 9 numbered", "Print both on A4 paper.", 297, 210)
+    expect_sheets(samples.star, "47 stitches, 9 numbered", "Print both on A4 paper.", 297, 210)
   })
 }
 
@@ -222,14 +246,14 @@ test "a chart may have 20000 bytes, counting a byte-order mark, and no more" wit
   with_tool(() => {
     scenarios.write_file("chart.txt", longest)
     expect run_command("{source} sheets", input: longest) == CommandResult {
-      stdout: "Saved puzzle.svg and key.svg: 7 stitches, 1 numbered.\nPrint both on A4 paper.\n",
+      stdout: "Saved puzzle.svg, key.svg and nudges.txt: 7 stitches, 1 numbered.\nPrint both on A4 paper.\n",
     }
 
-    before = (read_file("sheets/puzzle.svg"), read_file("sheets/key.svg"))
+    before = saved_files()
     scenarios.write_file("chart.txt", longer)
     expect run_command("{source} sheets --title Other", input: longer)
       == CommandResult { exit_code: 1, stderr: too_long }
-    expect (read_file("sheets/puzzle.svg"), read_file("sheets/key.svg")) == before
+    expect saved_files() == before
   })
 }
 

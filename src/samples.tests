@@ -5,6 +5,11 @@ import ./cloth { Design, Hole, Stitch }
 
 const charts = embed "../designs/"
 
+pub const boat: Str = embed "../designs/boat.txt"
+pub const house: Str = embed "../designs/house.txt"
+pub const star: Str = embed "../designs/star.txt"
+pub const tulip: Str = embed "../designs/tulip.txt"
+
 pub fn all() -> List<Design> {
   charts.map(((_, contents)) => chart.parse(contents.utf8_lossy()))
 }

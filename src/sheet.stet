@@ -2,6 +2,7 @@
 import markup
 import random
 import ./cloth { Design, Stitch }
+import ./nudges
 import ./panel { Label, Panel }
 import ./paper { Measures, Paper }
 import ./puzzle { Puzzle }
@@ -19,8 +20,11 @@ pub type Sheets {
   pub readonly made: Puzzle,
   pub readonly puzzle_svg: Text,
   pub readonly key_svg: Text,
+  pub readonly nudge_lines: List<Text>,
   pub readonly readable_on: Paper?,  // If they can't be read on any, they're on A0.
 }
+
+pub fn Sheets.nudges_text(self) -> Text { @nudge_lines.join("") }
 
 pub type TooCrowded {}
 
@@ -59,6 +63,7 @@ pub fn make(design: Design, seed: Int, title: Str, widest_gap: Int = panel.max_h
         made,
         puzzle_svg: page(question, used),
         key_svg: page(answer, used),
+        nudge_lines: nudges.lines(made),
         readable_on,
       }
     }
