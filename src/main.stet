@@ -105,5 +105,8 @@ fn run(widest_gap: Int) -> u8 {
   counts = "{sheets.made.stitches.size} stitches, {sheets.made.hints.size} numbered"
   Console.print("Saved puzzle.svg, key.svg and nudges.txt: {counts}.")
   Console.print(paper_advice(sheets.readable_on))
+  Console.print(
+    "Level: {sheets.level.name}. Seed: {sheets.seed}. Nudges: {sheets.nudge_lines.size}."
+  )
   0
 }

@@ -19,11 +19,17 @@ fn saved_files() -> (Text?, Text?, Text?) {
   (read_file("sheets/puzzle.svg"), read_file("sheets/key.svg"), read_file("sheets/nudges.txt"))
 }
 
+const on_a4 = "Print both on A4 paper."
+
+fn summary(counts: Str, advice: Str, grade: Str) -> Text {
+  "Saved puzzle.svg, key.svg and nudges.txt: {counts}.\n{advice}\n{grade}\n"
+}
+
 test "it saves a puzzle and its key" with scenarios {
   with_tool(() => {
     source = each("dashes.txt", "-")
     expect run_command("{source} sheets --title Dashes --seed 7", input: dashes) == CommandResult {
-      stdout: "Saved puzzle.svg, key.svg and nudges.txt: 5 stitches, 1 numbered.\nPrint both on A4 paper.\n",
+      stdout: summary("5 stitches, 1 numbered", on_a4, "Level: easy. Seed: 7. Nudges: 0."),
     }
 
     sheets = sheet.make(chart.parse(dashes), 7, "Dashes")
@@ -35,7 +41,10 @@ test "it saves a puzzle and its key" with scenarios {
 
 test "nudges are saved, and an easy puzzle's empty file replaces them" with scenarios {
   with_tool(() => {
-    expect run_command("- sheets", input: samples.house).exit_code == 0
+    expect run_command("- sheets", input: samples.house) == CommandResult {
+      stdout: summary("21 stitches, 3 numbered", on_a4, "Level: medium. Seed: 1. Nudges: 2."),
+    }
+
     expect read_file("sheets/nudges.txt") == "1 front C1 to A3\n6 back C4 to E3\n"
     expect run_command("dashes.txt sheets").exit_code == 0
     expect read_file("sheets/nudges.txt") == ""
@@ -164,10 +173,9 @@ test "a chart that's one of the sheets is kept, however the paths are spelled" w
 }
 
 // Both sheets have to be pages of this many millimetres.
-fn expect_sheets(text: Str, counts: Str, advice: Str, width: Int, height: Int) {
+fn expect_sheets(text: Str, counts: Str, advice: Str, grade: Str, width: Int, height: Int) {
   scenarios.write_file("chart.txt", text)
-  expect run_command("chart.txt sheets")
-    == CommandResult { stdout: "Saved puzzle.svg, key.svg and nudges.txt: {counts}.\n{advice}\n" }
+  expect run_command("chart.txt sheets") == CommandResult { stdout: summary(counts, advice, grade) }
   for saved in [read_file("sheets/puzzle.svg"), read_file("sheets/key.svg")] {
     expect saved is some(svg)
       and svg.cut('>').0.contains("width=\"{width}mm\" height=\"{height}mm\"")
@@ -176,35 +184,47 @@ fn expect_sheets(text: Str, counts: Str, advice: Str, width: Int, height: Int) {
 
 test "a frame of 13 by 13 holes is too small to read on A4, and goes on A3" with scenarios {
   frame = samples.frame(13, 13, length: 4)
+  grade = "Level: hard. Seed: 1. Nudges: 1."
   with_tool(() => {
-    expect_sheets(frame, "23 stitches, 1 numbered", "Print both on A3 paper.", 420, 297)
+    expect_sheets(frame, "23 stitches, 1 numbered", "Print both on A3 paper.", grade, 420, 297)
   })
 }
 
 test "the star goes on A4, on its side" with scenarios {
+  grade = "Level: fiendish. Seed: 1. Nudges: 11."
   with_tool(() => {
-    expect_sheets(samples.star, "47 stitches, 9 numbered", "Print both on A4 paper.", 297, 210)
+    expect_sheets(
+      samples.star,
+      "47 stitches, 9 numbered",
+      "Print both on A4 paper.",
+      grade,
+      297,
+      210,
+    )
   })
 }
 
 test "a tall frame goes on A4, upright" with scenarios {
   frame = samples.frame(16, 2, length: 5)
+  grade = "Level: easy. Seed: 1. Nudges: 0."
   with_tool(() => {
-    expect_sheets(frame, "15 stitches, 2 numbered", "Print both on A4 paper.", 210, 297)
+    expect_sheets(frame, "15 stitches, 2 numbered", "Print both on A4 paper.", grade, 210, 297)
   })
 }
 
 test "a frame of 14 by 14 holes, with numbers from 100 up, goes on A2" with scenarios {
   frame = samples.frame(14, 14, length: 1)
+  grade = "Level: fiendish. Seed: 1. Nudges: 44."
   with_tool(() => {
-    expect_sheets(frame, "103 stitches, 1 numbered", "Print both on A2 paper.", 594, 420)
+    expect_sheets(frame, "103 stitches, 1 numbered", "Print both on A2 paper.", grade, 594, 420)
   })
 }
 
 test "a frame around the largest grid goes on A1" with scenarios {
   frame = samples.frame(26, 26, length: 25)
+  grade = "Level: easy. Seed: 1. Nudges: 0."
   with_tool(() => {
-    expect_sheets(frame, "7 stitches, 2 numbered", "Print both on A1 paper.", 841, 594)
+    expect_sheets(frame, "7 stitches, 2 numbered", "Print both on A1 paper.", grade, 841, 594)
   })
 }
 
@@ -222,7 +242,8 @@ test "a tangle on the largest grid is saved on A0, with a warning" with scenario
   ]
   text = tangle.join("\n") + "\n".repeat(42) + ".\n".pad_start(52)
   warning = "Too large to read even on A0 paper: try a smaller grid."
-  with_tool(() => expect_sheets(text, "95 stitches, 24 numbered", warning, 1189, 841))
+  grade = "Level: fiendish. Seed: 1. Nudges: 31."
+  with_tool(() => expect_sheets(text, "95 stitches, 24 numbered", warning, grade, 1189, 841))
 }
 
 const too_long = "one-thread: a chart can be at most 20000 bytes\n"
@@ -246,7 +267,7 @@ test "a chart may have 20000 bytes, counting a byte-order mark, and no more" wit
   with_tool(() => {
     scenarios.write_file("chart.txt", longest)
     expect run_command("{source} sheets", input: longest) == CommandResult {
-      stdout: "Saved puzzle.svg, key.svg and nudges.txt: 7 stitches, 1 numbered.\nPrint both on A4 paper.\n",
+      stdout: summary("7 stitches, 1 numbered", on_a4, "Level: easy. Seed: 1. Nudges: 0."),
     }
 
     before = saved_files()

@@ -2,6 +2,7 @@
 import markup
 import random
 import ./cloth { Design, Stitch }
+import ./level { Level }
 import ./nudges
 import ./panel { Label, Panel }
 import ./paper { Measures, Paper }
@@ -18,6 +19,8 @@ const list_column_width = 200
 
 pub type Sheets {
   pub readonly made: Puzzle,
+  pub readonly seed: Int,  // The one that was asked for, even if its first back was too crowded.
+  pub readonly level: Level,
   pub readonly puzzle_svg: Text,
   pub readonly key_svg: Text,
   pub readonly nudge_lines: List<Text>,
@@ -56,11 +59,14 @@ pub fn make(design: Design, seed: Int, title: Str, widest_gap: Int = panel.max_h
   for _ in 0..max_backs {
     made = puzzle.make(design, next_seed)
     if Panel(made.corner, made.stitches, widest_gap) is some(sides) {
-      (question, answer) = (puzzle_sheet(made, sides, title), key_sheet(made, sides, title))
+      grade = Level.of(made)
+      (question, answer) = (puzzle_sheet(made, grade, sides, title), key_sheet(made, sides, title))
       readable_on = paper.smallest_for([question.measures, answer.measures])
       used = readable_on else :a0
       return Sheets {
         made,
+        seed,
+        level: grade,
         puzzle_svg: page(question, used),
         key_svg: page(answer, used),
         nudge_lines: nudges.lines(made),
@@ -103,7 +109,7 @@ fn key_labels(made: Puzzle) -> Map<Stitch, Label> {
   labels
 }
 
-fn puzzle_sheet(made: Puzzle, sides: Panel, title: Str) -> Drawing {
+fn puzzle_sheet(made: Puzzle, grade: Level, sides: Panel, title: Str) -> Drawing {
   proved require is_permutation(sides.stitches, made.stitches), sides.corner == made.corner
   claim before draw(labels: shown) { puzzle_labels(made) returned shown }
   claim draw returned result
@@ -117,7 +123,11 @@ fn puzzle_sheet(made: Puzzle, sides: Panel, title: Str) -> Drawing {
   ]
   var lines = List<Html>()
   for at, rule in rules { lines.push("<text y='{at * line_height}'>{rule}</text>\n") }
-  draw(sides, title, puzzle_labels(made), Footer { lines, height: rules.size * line_height })
+
+  // The level goes in the white border below the footer, so that it can't call for larger paper.
+  height = rules.size * line_height
+  lines.push("<text class='level' y='{height}' font-weight='bold'>Level: {grade.name}</text>\n")
+  draw(sides, title, puzzle_labels(made), Footer { lines, height })
 }
 
 fn key_sheet(made: Puzzle, sides: Panel, title: Str) -> Drawing {

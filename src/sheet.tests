@@ -9,6 +9,11 @@ test "the puzzle shows every stitch, and only the hints' numbers" {
   expect svg.count(`class="number"`) == 1
 }
 
+test "the puzzle shows its level" {
+  expect running_stitch("").puzzle_svg.count(">Level: easy<") == 1
+  expect make(chart.parse(samples.house), 1, "").puzzle_svg.count(">Level: medium<") == 1
+}
+
 test "a back stitch near the front's left edge is drawn near the right" {
   (front, some(back)) = running_stitch("").puzzle_svg.cut_text(`class="back"`) else panic("no back")
   expect front.contains("M 0.0 0.0 Q 44.0 0.0 88.0 0.0")
@@ -44,6 +49,7 @@ test "a back that's too crowded is dropped for another" {
   expect make(design, 6, "").made.stitches == first
   expect Panel(design.corner, first, widest_gap: 88) is none
   expect make(design, 6, "", widest_gap: 88).made.stitches != first
+  expect make(design, 6, "", widest_gap: 88).seed == 6
 }
 
 test "a design that's too crowded with any back gets no sheets" {

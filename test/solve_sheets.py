@@ -245,6 +245,21 @@ def read_sheet(page):
     return front | back, front_arrows | back_arrows, listed
 
 
+def level_on(page):
+    """Returns the level, which has to be on a line of its own, below all else and inside the edge."""
+    sheet = drawing_on(page)
+    [footer] = with_class(sheet, "footer")
+    *rules, level = footer
+    (_, top), size = arguments_of(footer, "translate"), float(sheet.get("font-size"))
+    last_rule, baseline = top + max(float(rule.get("y")) for rule in rules), top + float(level.get("y"))
+    _, (_, _, _, cloth_bottom) = place_on_page(sheet, "back")
+    height = float(sheet.get("viewBox").split()[3])
+    assert baseline - size > max(last_rule + size / 3, cloth_bottom), "the level touches something"
+    assert baseline + size / 3 < height, "the level is cut off"
+    assert height == last_rule + 52, "the level has made the drawing taller"
+    return level.text.removeprefix("Level: ")
+
+
 def count_routes(numbers):
     given = set(numbers.values())
 
@@ -269,7 +284,8 @@ def make_puzzle(chart, seed):
     printed = subprocess.check_output(command, input=chart, text=True).splitlines()
     print(*printed)
     pages = [ElementTree.parse(f"guild/sheets/{name}.svg").getroot() for name in ["puzzle", "key"]]
-    assert_right_paper(pages, printed[1:])
+    assert_right_paper(pages, printed[1:-1])
+    assert printed[-1].startswith(f"Level: {level_on(pages[0])}. Seed: {seed}. ")
     (puzzle, *spoilers), (key, arrows, listed) = map(read_sheet, pages)
     assert not any(spoilers) and puzzle.keys() == key.keys()
     assert all(number in [None, key[stitch]] for stitch, number in puzzle.items())
