@@ -1,9 +1,12 @@
-// one-thread CHART FOLDER [--title TEXT] [--seed N]
+// one-thread CHART FOLDER [--title TEXT] [--seed N] [--level WORD]
 import cli
 import io
 import ./chart
+import ./cloth { Design }
+import ./level { Level }
 import ./panel
 import ./paper { Paper }
+import ./seeds
 import ./sheet
 
 // Makes a one-thread puzzle from a chart of front stitches.
@@ -12,9 +15,12 @@ data Options {
   folder: cli.File,                            // where to save puzzle.svg, key.svg and nudges.txt
   title: Text = "One Thread, Front and Back",  // the heading of both sheets
   seed: Int = 1,                               // try another number for another back
+  level: Level?,                               // try up to 100 seeds for a puzzle of this level
 }
 
-Options is cli.Cli { chart as "CHART", folder as "FOLDER" }
+Options is cli.Cli {
+  chart as "CHART", folder as "FOLDER", level as "--level WORD"
+}
 
 // Input is read just once, by a call that stops one byte past its limit.
 claim before io.Reader.read_all(_, max_bytes) {
@@ -39,6 +45,12 @@ const max_chart_bytes = 20_000
 fn read_chart(file: cli.FileOrDash) -> Text {
   reader = io.reader_or_stdin(file.path())
   reader.read_all(max_chart_bytes).utf8_lossy()
+}
+
+fn make_sheets(design: Design, options: Options, widest_gap: Int) -> sheet.Sheets {
+  wanted = options.level else return sheet.make(design, options.seed, options.title, widest_gap)
+  last = seeds.last_to_try(options.seed)
+  seeds.first_with_level(design, wanted, options.seed, last, options.title, widest_gap)
 }
 
 type ChartInTheWay {}
@@ -90,7 +102,7 @@ fn run(widest_gap: Int) -> u8 {
   }
 
   design = chart.parse(text) catch e { return io.report(1, "one-thread: {e}") }
-  sheets = sheet.make(design, options.seed, options.title, widest_gap) catch e {
+  sheets = make_sheets(design, options, widest_gap) catch e {
     return io.report(1, "one-thread: {e}")
   }
 

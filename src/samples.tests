@@ -6,6 +6,8 @@ import ./cloth { Design, Hole, Stitch }
 const charts = embed "../designs/"
 
 pub const boat: Str = embed "../designs/boat.txt"
+pub const crosses: Str = embed "../designs/crosses.txt"
+pub const heart: Str = embed "../designs/heart.txt"
 pub const house: Str = embed "../designs/house.txt"
 pub const star: Str = embed "../designs/star.txt"
 pub const tulip: Str = embed "../designs/tulip.txt"

@@ -29,7 +29,7 @@ pub type Sheets {
 
 pub fn Sheets.nudges_text(self) -> Text { @nudge_lines.join("") }
 
-pub type TooCrowded {}
+pub data TooCrowded {}
 
 const max_backs = 8
 

@@ -1,0 +1,42 @@
+// Tries one seed after another, for a puzzle of the level that's wanted.
+import ./cloth { Design }
+import ./level { Level }
+import ./sheet { Sheets, TooCrowded }
+
+const max_seeds = 100
+
+pub data Graded { seed: Int, level: Level }
+
+pub data LevelNotFound { wanted: Level, first: Int, last: Int, nearest: Graded }
+
+pub LevelNotFound is Shown {
+  fn text(self) -> LogLine {
+    "no {@wanted.name} puzzle with seeds {@first} to {@last}: the nearest is {@nearest.level.name}, with seed {@nearest.seed}"
+  }
+}
+
+// The search stops early at the largest seed.
+pub fn last_to_try(first: Int) -> Int { first.checked_add(max_seeds - 1) else Int.max_value() }
+
+pub fn first_with_level(
+  design: Design,
+  wanted: Level,
+  first: Int,
+  last: Int,
+  title: Str,
+  widest_gap: Int,
+) -> Sheets {
+  var others = List<Graded>()
+  for seed in first..=last {
+    sheets = sheet.make(design, seed, title, widest_gap) catch TooCrowded {} { continue }
+    if sheets.level == wanted { return sheets }
+    others.push(Graded { seed, level: sheets.level })
+  }
+
+  nearest = nearest_to(wanted, others) else fail TooCrowded {}
+  fail LevelNotFound { wanted, first, last, nearest }
+}
+
+fn nearest_to(wanted: Level, others: [Graded]) -> Graded? {
+  others.min_by(other => ((Int(other.level) - Int(wanted)).abs(), Int(other.level), other.seed))
+}
