@@ -278,12 +278,18 @@ def count_routes(numbers):
     return sum(go_on(hole, None, set(numbers)) for hole in holes)
 
 
-def make_puzzle(chart, seed):
-    """Returns the puzzle's stitches and numbers, once its key and paper have been checked."""
+def run_program(chart, seed):
+    """Returns the lines that it prints, and the pages of its puzzle and key."""
     command = [os.environ["PROGRAM"], "-", "guild/sheets", "--seed", str(seed)]
     printed = subprocess.check_output(command, input=chart, text=True).splitlines()
     print(*printed)
     pages = [ElementTree.parse(f"guild/sheets/{name}.svg").getroot() for name in ["puzzle", "key"]]
+    return printed, pages
+
+
+def make_puzzle(chart, seed):
+    """Returns the puzzle's stitches and numbers, once its key and paper have been checked."""
+    printed, pages = run_program(chart, seed)
     assert_right_paper(pages, printed[1:-1])
     assert printed[-1].startswith(f"Level: {level_on(pages[0])}. Seed: {seed}. ")
     (puzzle, *spoilers), (key, arrows, listed) = map(read_sheet, pages)
