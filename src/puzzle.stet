@@ -12,6 +12,7 @@ pub type Puzzle {
 }
   claim are_distinct(@stitches) and are_inside(@stitches, @corner)
   claim is_route(@stitches, @key) and fits(@key, @hints)
+  claim every step, pass in @key { pass.stitch == step }
   claim not has_rival(@stitches, @hints, @key)
   claim every hint in @hints { has_rival(@stitches, without(@hints, hint), @key) }
 

@@ -105,6 +105,7 @@ pub fn follows_rules(stitches: [Stitch], route: [Pass]) -> Bool {
 // Returns the stitches that a needle leaves by going through these holes, and its route over them.
 pub fn sew(path: [Hole]) -> (List<Stitch>, List<Pass>) {
   claim result.0.size == max(path.size - 1, 0)
+  claim every step, pass in result.1 { pass.stitch == step }
 
   var stitches = List<Stitch>(), route = List<Pass>()
   for step in 0..path.size - 1 {

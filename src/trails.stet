@@ -1,26 +1,16 @@
 // Solves as much of a puzzle as a member can who keeps only so many trails in mind.
 import ./cloth { Hole, Side, Stitch }
+import ./method { Settled, Sweep, Trail }
 import ./puzzle { Puzzle }
 import ./route { Pass, StitchId, side_at }
 
-// The pass at each step, if it's settled.
-pub type Settled = List<Pass?>
-
-type Way = upward | downward
-
-// Where a list of trails starts, and which way they're lengthened.
-data Sweep { start: Size, way: Way }
-
-// A trail's passes are in the order that they were added, so a downward one lists them backward.
-type Trail = List<Pass>
-
-fn Sweep.step(self, at: Size) -> Int {
-  if @way is :upward { @start + at } else { @start - at }
+fn step_of(sweep: Sweep, at: Size) -> Int {
+  if sweep.way is :upward { sweep.start + at } else { sweep.start - at }
 }
 
 // How long the trails are when the numbers run out.
-fn Sweep.longest(self, steps: Size) -> Int {
-  if @way is :upward { steps - @start } else { @start + 1 }
+fn longest(sweep: Sweep, steps: Size) -> Int {
+  if sweep.way is :upward { steps - sweep.start } else { sweep.start + 1 }
 }
 
 pub fn nothing_settled(made: Puzzle) -> Settled { List.filled(made.stitches.size, none) }
@@ -55,7 +45,7 @@ fn can_start(made: Puzzle, settled: Settled, step: Size) -> Bool {
 // Adds what one sweep settles to `found`.
 fn follow(made: Puzzle, settled: Settled, sweep: Sweep, limit: Size, edit found: Settled) {
   var trails: List<Trail> = [[]]
-  for _ in 0..sweep.longest(settled.size) {
+  for _ in 0..longest(sweep, settled.size) {
     trails = lengthened(made, settled, sweep, trails)
     if trails.size > limit { return }
     settle_shared(trails, sweep, edit found)
@@ -65,7 +55,7 @@ fn follow(made: Puzzle, settled: Settled, sweep: Sweep, limit: Size, edit found:
 // There's always a first trail, since the key's own stretch is never ruled out.
 fn settle_shared(trails: [Trail], sweep: Sweep, edit found: Settled) {
   for at, pass in trails[0] {
-    if trails.all(trail => trail[at] == pass) { found[sweep.step(at)] = pass }
+    if trails.all(trail => trail[at] == pass) { found[step_of(sweep, at)] = pass }
   }
 }
 
@@ -96,7 +86,7 @@ fn can_add(made: Puzzle, settled: Settled, sweep: Sweep, trail: [Pass], pass: Pa
     if not joins { return false }
   }
 
-  can_number(made, settled, sweep.step(trail.size), pass)
+  can_number(made, settled, step_of(sweep, trail.size), pass)
     and trail.all(earlier => earlier.stitch != pass.stitch)
 }
 
