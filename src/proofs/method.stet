@@ -71,7 +71,7 @@ proof fn only_ends_are_uneven(made: Puzzle, hole: Hole, sewn: Int) {
   }
 }
 
-proof fn key_suits(made: Puzzle, settled: Settled, step: Int) {
+pub proof fn key_suits(made: Puzzle, settled: Settled, step: Int) {
   require follows_key(made, settled), 0 <= step < made.key.size
   claim suits_sheet(made, step, made.key[step]) and suits_settled(settled, step, made.key[step])
 
@@ -100,5 +100,236 @@ pub proof fn key_is_never_ruled_out(made: Puzzle, settled: Settled, sweep: Sweep
       and suits_settled(settled, step_at(sweep, at), trail[at])
   } by {
     key_suits(made, settled, step_at(sweep, at))
+  }
+}
+
+// The list has each trail of this length just once, and nothing else.
+pub spec fn lists_trails(
+  list: [Trail],
+  made: Puzzle,
+  settled: Settled,
+  sweep: Sweep,
+  length: Int,
+) -> Bool {
+  list.all_distinct(trail => trail)
+    and misses_none(list, made, settled, sweep, length)
+    and every trail in list {
+      trail.size == length and is_trail(made, settled, sweep, trail)
+    }
+}
+
+pub proof fn list_counts_trails(
+  list: List<Trail>,
+  made: Puzzle,
+  settled: Settled,
+  sweep: Sweep,
+  length: Int,
+  limit: Int,
+) {
+  require lists_trails(list, made, settled, sweep, length)
+  claim are_few(made, settled, sweep, length, limit) == (list.size <= limit)
+
+  prove every other: List<Trail> {
+    if misses_none(other, made, settled, sweep, length) { list.size <= other.size }
+  } by {
+    pigeonhole(list, trail => trail, other)
+  }
+}
+
+pub spec fn goes_on(
+  made: Puzzle,
+  settled: Settled,
+  sweep: Sweep,
+  trail: [Pass],
+  pass: Pass,
+) -> Bool {
+  suits_sheet(made, step_at(sweep, trail.size), pass)
+    and suits_settled(settled, step_at(sweep, trail.size), pass)
+    and (trail.size == 0 or joins(sweep.way, trail[trail.size - 1], pass))
+    and every earlier in trail { earlier.stitch != pass.stitch }
+}
+
+proof fn one_pass_longer(made: Puzzle, settled: Settled, sweep: Sweep, trail: [Pass]) {
+  require trail.size > 0
+
+  spec start = trail[..trail.size - 1]
+  claim is_trail(made, settled, sweep, trail)
+    == (is_trail(made, settled, sweep, start)
+      and goes_on(made, settled, sweep, start, trail[trail.size - 1]))
+}
+
+pub spec fn are_lengthened(
+  longer: [Trail],
+  trails: [Trail],
+  made: Puzzle,
+  settled: Settled,
+  sweep: Sweep,
+) -> Bool {
+  longer.all_distinct(trail => trail) and every trail: Trail {
+    longer.has(trail)
+      == (trail.size > 0
+        and trails.has(trail[..trail.size - 1])
+        and goes_on(made, settled, sweep, trail[..trail.size - 1], trail[trail.size - 1]))
+  }
+}
+
+pub proof fn one_more_lengthened(
+  longer: [Trail],
+  added: [Trail],
+  trails: [Trail],
+  done: Size,
+  passes: [Pass],
+  made: Puzzle,
+  settled: Settled,
+  sweep: Sweep,
+) {
+  require done < trails.size, trails.all_distinct(trail => trail), passes.all_distinct(pass => pass)
+  require are_lengthened(longer, trails[..done], made, settled, sweep)
+  require every pass: Pass {
+    passes.has(pass) == goes_on(made, settled, sweep, trails[done], pass)
+  }
+
+  require added.size == passes.size,
+    every at in 0..added.size { added[at] == trails[done] + [passes[at]] }
+  claim are_lengthened(longer + added, trails[..done + 1], made, settled, sweep)
+
+  size = trails[done].size
+  prove every at in 0..added.size {
+    added[at].size == size + 1
+      and added[at][..size] == trails[done]
+      and added[at][size] == passes[at]
+  }
+
+  prove added.all_distinct(trail => trail)
+  prove not trails[..done].has(trails[done])
+  prove every trail in added { not longer.has(trail) }
+  prove (longer + added).all_distinct(trail => trail)
+  prove every trail: Trail {
+    if trail.size > 0
+        and trail[..trail.size - 1] == trails[done]
+        and passes.has(trail[trail.size - 1]) {
+      added.has(trail)
+    }
+  } by {
+    prove trail == trails[done] + [trail[trail.size - 1]]
+  }
+}
+
+pub proof fn lengthening_lists_trails(
+  trails: [Trail],
+  longer: [Trail],
+  made: Puzzle,
+  settled: Settled,
+  sweep: Sweep,
+  length: Size,
+) {
+  require lists_trails(trails, made, settled, sweep, length),
+    are_lengthened(longer, trails, made, settled, sweep)
+  claim lists_trails(longer, made, settled, sweep, length + 1)
+
+  prove every trail: Trail {
+    if trail.size > 0 {
+      longer.has(trail) == (trail.size == length + 1 and is_trail(made, settled, sweep, trail))
+    }
+  } by {
+    one_pass_longer(made, settled, sweep, trail)
+  }
+}
+
+spec fn all_agree(trails: [Trail], at: Int) -> Bool {
+  every trail in trails { trail.get(at) == trails[0].get(at) }
+}
+
+// What the trails share in their first `count` places is settled, and nothing else has changed.
+pub spec fn adds_shared(
+  trails: [Trail],
+  sweep: Sweep,
+  count: Int,
+  before: Settled,
+  after: Settled,
+) -> Bool {
+  trails.size > 0 and after.size == before.size and every step in 0..after.size {
+    at = place_of(sweep, step)
+    after[step]
+      == if 0 <= at < count and all_agree(trails, at) { trails[0].get(at) } else { before[step] }
+  }
+}
+
+spec fn place_of(sweep: Sweep, step: Int) -> Int {
+  if sweep.way is :upward { step - sweep.start } else { sweep.start - step }
+}
+
+// Whatever is found is the key's, and the method can't end without it.
+proof fn finding_is_true(made: Puzzle, settled: Settled, limit: Int, finding: Finding) {
+  require follows_key(made, settled), is_found(made, settled, limit, finding)
+  claim finding.pass == made.key[step_at(finding.sweep, finding.at)]
+  claim every end: Settled {
+    if is_final(made, end, limit) and includes(end, settled) { records(end, finding) }
+  } by {
+    settling_loses_nothing(made, settled, end, limit, finding)
+  }
+
+  key_is_never_ruled_out(made, settled, finding.sweep, finding.length)
+}
+
+pub proof fn sharing_is_progress(
+  made: Puzzle,
+  settled: Settled,
+  sweep: Sweep,
+  length: Size,
+  limit: Int,
+  trails: [Trail],
+  before: Settled,
+  after: Settled,
+) {
+  require follows_key(made, settled),
+    is_start(made, settled, sweep.start),
+    0 <= step_at(sweep, length - 1) < settled.size
+  require every shorter in 1..=length { are_few(made, settled, sweep, shorter, limit) }
+  require lists_trails(trails, made, settled, sweep, length),
+    adds_shared(trails, sweep, length, before, after)
+  require follows_key(made, before), is_forced(made, settled, before, limit)
+  claim follows_key(made, after)
+    and includes(after, before)
+    and is_forced(made, settled, after, limit)
+
+  prove every step in 0..after.size {
+    if after[step] != before[step] {
+      after[step] == made.key[step] and every end: Settled {
+        if is_final(made, end, limit) and includes(end, settled) { end[step] == after[step] }
+      }
+    }
+  } by {
+    at = place_of(sweep, step)
+    prove 0 <= at < length and all_agree(trails, at)
+    finding = Finding { sweep, length, at, pass: trails[0][at] }
+    prove is_shared(made, settled, finding)
+    finding_is_true(made, settled, limit, finding)
+  }
+}
+
+pub proof fn sharing_misses_nothing(
+  made: Puzzle,
+  settled: Settled,
+  sweep: Sweep,
+  length: Size,
+  limit: Int,
+  trails: [Trail],
+  before: Settled,
+  after: Settled,
+) {
+  require follows_key(made, settled), follows_key(made, before)
+  require lists_trails(trails, made, settled, sweep, length),
+    adds_shared(trails, sweep, length, before, after)
+  claim every finding: Finding {
+    if finding.sweep == sweep
+        and finding.length == length
+        and is_found(made, settled, limit, finding) {
+      records(after, finding)
+    }
+  } by {
+    prove every trail in trails { trail[finding.at] == finding.pass }
+    prove all_agree(trails, finding.at)
+    prove place_of(sweep, step_at(sweep, finding.at)) == finding.at
   }
 }
