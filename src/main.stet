@@ -118,7 +118,7 @@ fn run(widest_gap: Int) -> u8 {
   Console.print("Saved puzzle.svg, key.svg and nudges.txt: {counts}.")
   Console.print(paper_advice(sheets.readable_on))
   Console.print(
-    "Level: {sheets.level.name}. Seed: {sheets.seed}. Nudges: {sheets.nudge_lines.size}."
+    "Level: {sheets.level.name}. Seed: {sheets.seed}. Nudges: {sheets.nudged_steps.size}."
   )
   0
 }

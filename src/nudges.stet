@@ -1,20 +1,50 @@
 // Works out what to tell a member who's stuck, one stitch at a time.
 import ./level { easy_limit }
+import ./method { settles, settles_all }
 import ./puzzle { Puzzle }
 import ./trails
 
-fn steps_to_tell(made: Puzzle) -> List<Size> {
+// They're enough to finish with, and each is the lowest step that the earlier ones leave unsettled.
+pub spec fn are_right(made: Puzzle, told: [Size]) -> Bool {
+  settles_all(made, told, 5)
+    and every at in 0..told.size { is_stuck_at(made, told[..at], told[at]) }
+}
+
+pub spec fn is_stuck_at(made: Puzzle, told: [Size], step: Int) -> Bool {
+  step < made.key.size
+    and not settles(made, told, 5, step)
+    and every lower in 0..step { settles(made, told, 5, lower) }
+}
+
+pub proof fn only_easy_puzzles_have_none(made: Puzzle, grade: level.Level, told: [Size]) {
+  require level.is_true_level(made, grade), are_right(made, told)
+  claim told.is_empty() == (grade is :easy)
+
+  if not told.is_empty() { prove is_stuck_at(made, told[..0], told[0]) }
+}
+
+pub fn steps_to_tell(made: Puzzle) -> List<Size> {
+  claim are_right(made, result)
+
   var told = List<Size>(), settled = trails.nothing_settled(made)
   loop {
+    invariant method.follows_from(made, told, settled, easy_limit)
+    invariant every at in 0..told.size { is_stuck_at(made, told[..at], told[at]) }
+
+    spec before = settled
     trails.settle(made, edit settled, easy_limit)
+    proof method.ending_shows_what_settles(made, told, before, settled, easy_limit)
     step = settled.find_where(pass => pass is none) else return told
+    prove is_stuck_at(made, told, step)
+    proof method.telling_loses_nothing(made, told, settled, easy_limit, step)
+    prove every at in 0..=told.size { (told + [step])[..at] == told[..at] }
     settled[step] = made.key[step]
     told.push(step)
   }
 }
 
 // A line for each nudge, in the order that they're read out.
-pub fn lines(made: Puzzle) -> List<Text> { steps_to_tell(made).map(step => line(made, step)) }
+pub fn text(made: Puzzle, told: [Size]) -> Text { told.map(step => line(made, step)).join("") }
 
 fn line(made: Puzzle, step: Size) -> Text {
   pass = made.key[step]

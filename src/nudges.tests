@@ -3,7 +3,7 @@ import ./samples
 
 test "the house has two nudges" {
   made = puzzle.make(chart.parse(samples.house), 1)
-  expect lines(made) == ["1 front C1 to A3\n", "6 back C4 to E3\n"]
+  expect text(made, steps_to_tell(made)) == "1 front C1 to A3\n6 back C4 to E3\n"
 }
 
 test "a number that settles by itself is skipped" {
@@ -12,5 +12,5 @@ test "a number that settles by itself is skipped" {
 }
 
 test "an easy puzzle has no nudges" {
-  expect lines(puzzle.make(chart.parse(samples.house), 20)).is_empty()
+  expect steps_to_tell(puzzle.make(chart.parse(samples.house), 20)).is_empty()
 }

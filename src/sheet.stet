@@ -23,11 +23,12 @@ pub type Sheets {
   pub readonly level: Level,
   pub readonly puzzle_svg: Text,
   pub readonly key_svg: Text,
-  pub readonly nudge_lines: List<Text>,
+  pub readonly nudged_steps: List<Size>,
   pub readonly readable_on: Paper?,  // If they can't be read on any, they're on A0.
 }
+  claim level.is_true_level(@made, @level) and nudges.are_right(@made, @nudged_steps)
 
-pub fn Sheets.nudges_text(self) -> Text { @nudge_lines.join("") }
+pub fn Sheets.nudges_text(self) -> Text { nudges.text(@made, @nudged_steps) }
 
 pub data TooCrowded {}
 
@@ -43,6 +44,10 @@ pub TooCrowded is Shown {
 pub fn make(design: Design, seed: Int, title: Str, widest_gap: Int = panel.max_hole_gap) -> Sheets {
   claim if succeeds { puzzle.is_completion(result.made.stitches, design) }
   claim if succeeds { result.made.corner == design.corner }
+  claim if succeeds {
+    result.seed == seed and puzzle_sheet(grade: result.level) returned _
+  }
+
   claim if succeeds {
     any puzzle_sheet(made: asked) returned question {
       any key_sheet(made: answered) returned answer {
@@ -69,7 +74,7 @@ pub fn make(design: Design, seed: Int, title: Str, widest_gap: Int = panel.max_h
         level: grade,
         puzzle_svg: page(question, used),
         key_svg: page(answer, used),
-        nudge_lines: nudges.lines(made),
+        nudged_steps: nudges.steps_to_tell(made),
         readable_on,
       }
     }

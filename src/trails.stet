@@ -1,8 +1,8 @@
 // Solves as much of a puzzle as a member can who keeps only so many trails in mind.
 import ./cloth { Hole, Side, Stitch }
 import ./method {
-  Finding, Settled, Sweep, Trail, are_few, follows_key, includes, is_final, is_forced, is_found,
-  is_shared, is_start, is_trail, lists_trails, records, step_at,
+  Finding, Settled, Sweep, Trail, are_few, follows_key, includes, is_final, is_found, is_progress,
+  is_start, lists_trails, records, step_at,
 }
 import ./puzzle { Puzzle }
 import ./route { Pass, StitchId, side_at }
@@ -30,10 +30,6 @@ pub fn settle(made: Puzzle, edit settled: Settled, limit: Size) {
     if found == settled { return }
     settled = found
   }
-}
-
-pub spec fn is_progress(made: Puzzle, before: Settled, after: Settled, limit: Int) -> Bool {
-  follows_key(made, after) and includes(after, before) and is_forced(made, before, after, limit)
 }
 
 fn sweep_from_every_start(made: Puzzle, settled: Settled, limit: Size) -> Settled {

@@ -18,6 +18,55 @@ pub spec fn is_forced(made: Puzzle, before: Settled, after: Settled, limit: Int)
   }
 }
 
+pub spec fn is_progress(made: Puzzle, before: Settled, after: Settled, limit: Int) -> Bool {
+  follows_key(made, after) and includes(after, before) and is_forced(made, before, after, limit)
+}
+
+// The `told` steps are settled, and so is nothing that the method could end without.
+pub spec fn follows_from(made: Puzzle, told: [Size], settled: Settled, limit: Int) -> Bool {
+  follows_key(made, settled)
+    and (every given in told { has_key_at(made, settled, given) })
+    and every step in 0..settled.size { settled[step] is none or settles(made, told, limit, step) }
+}
+
+pub proof fn ending_shows_what_settles(
+  made: Puzzle,
+  told: [Size],
+  before: Settled,
+  after: Settled,
+  limit: Int,
+) {
+  require follows_from(made, told, before, limit)
+  require is_progress(made, before, after, limit), is_final(made, after, limit)
+  claim follows_from(made, told, after, limit)
+  claim every step in 0..after.size {
+    settles(made, told, limit, step) == (after[step] is not none)
+  }
+
+  prove every end: Settled {
+    if is_final(made, end, limit) and (every given in told { has_key_at(made, end, given) }) {
+      includes(end, after)
+    }
+  } by {
+    prove includes(end, before)
+  }
+}
+
+pub proof fn telling_loses_nothing(
+  made: Puzzle,
+  told: [Size],
+  settled: Settled,
+  limit: Int,
+  next: Size,
+) {
+  require follows_from(made, told, settled, limit), next < settled.size
+  claim follows_from(made, told + [next], settled.with_item_at(next, made.key[next]), limit)
+
+  prove every step in 0..settled.size {
+    if settles(made, told, limit, step) { settles(made, told + [next], limit, step) }
+  }
+}
+
 proof fn fewer_trails(made: Puzzle, less: Settled, more: Settled, sweep: Sweep, trail: Trail) {
   require includes(more, less)
   claim if is_trail(made, more, sweep, trail) { is_trail(made, less, sweep, trail) }
