@@ -40,6 +40,9 @@ claim never uses files except [
   io.Folder.save,
 ]
 
+// No folder is made or changed until there's a puzzle to put in it.
+claim before io.Folder.open_or_create(_) { make_sheets returned _ }
+
 const max_chart_bytes = 20_000
 
 fn read_chart(file: cli.FileOrDash) -> Text {
@@ -48,6 +51,23 @@ fn read_chart(file: cli.FileOrDash) -> Text {
 }
 
 fn make_sheets(design: Design, options: Options, widest_gap: Int) -> sheet.Sheets {
+  // The seed that's printed makes the same files by itself.
+  claim if succeeds {
+    identical(result, sheet.make(design, result.seed, options.title, widest_gap))
+  }
+
+  claim if succeeds {
+    if options.level is some(asked) {
+      result.level == asked and options.seed <= result.seed <= options.seed + 99
+    } else {
+      result.seed == options.seed
+    }
+  }
+
+  claim before seeds.first_with_level(first: lowest, last: highest) {
+    lowest == options.seed and highest == min(options.seed + 99, Int.max_value())
+  }
+
   wanted = options.level else return sheet.make(design, options.seed, options.title, widest_gap)
   last = seeds.last_to_try(options.seed)
   seeds.first_with_level(design, wanted, options.seed, last, options.title, widest_gap)

@@ -26,6 +26,18 @@ pub fn first_with_level(
   title: Str,
   widest_gap: Int,
 ) -> Sheets {
+  claim if succeeds { result.level == wanted and first <= result.seed <= last }
+  claim if succeeds {
+    identical(result, sheet.make(design, result.seed, title, widest_gap))
+  }
+
+  // No seed that has the level is missed.
+  claim every seed in first..=last {
+    if sheet.make(design, seed, title, widest_gap) returns sheets and sheets.level == wanted {
+      succeeds and result.seed <= seed
+    }
+  }
+
   var others = List<Graded>()
   for seed in first..=last {
     sheets = sheet.make(design, seed, title, widest_gap) catch TooCrowded {} { continue }
