@@ -36,8 +36,6 @@ fn is_solved_within(made: Puzzle, limit: Size) -> Bool {
   claim result == settles_all(made, [], limit)
 
   var settled = trails.nothing_settled(made)
-  spec before = settled
   trails.settle(made, edit settled, limit)
-  proof method.ending_shows_what_settles(made, [], before, settled, limit)
   settled.all(pass => pass is not none)
 }

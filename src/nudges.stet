@@ -19,8 +19,6 @@ pub spec fn is_stuck_at(made: Puzzle, told: [Size], step: Int) -> Bool {
 pub proof fn only_easy_puzzles_have_none(made: Puzzle, grade: level.Level, told: [Size]) {
   require level.is_true_level(made, grade), are_right(made, told)
   claim told.is_empty() == (grade is :easy)
-
-  if not told.is_empty() { prove is_stuck_at(made, told[..0], told[0]) }
 }
 
 pub fn steps_to_tell(made: Puzzle) -> List<Size> {
@@ -29,15 +27,11 @@ pub fn steps_to_tell(made: Puzzle) -> List<Size> {
   var told = List<Size>(), settled = trails.nothing_settled(made)
   loop {
     invariant method.follows_from(made, told, settled, easy_limit)
-    invariant every at in 0..told.size { is_stuck_at(made, told[..at], told[at]) }
 
     spec before = settled
     trails.settle(made, edit settled, easy_limit)
     proof method.ending_shows_what_settles(made, told, before, settled, easy_limit)
     step = settled.find_where(pass => pass is none) else return told
-    prove is_stuck_at(made, told, step)
-    proof method.telling_loses_nothing(made, told, settled, easy_limit, step)
-    prove every at in 0..=told.size { (told + [step])[..at] == told[..at] }
     settled[step] = made.key[step]
     told.push(step)
   }

@@ -24,8 +24,6 @@ pub fn settle(made: Puzzle, edit settled: Settled, limit: Size) {
   claim is_progress(made, old settled, settled, limit) and is_final(made, settled, limit)
 
   loop {
-    invariant is_progress(made, old settled, settled, limit)
-
     found = sweep_from_every_start(made, settled, limit)
     if found == settled { return }
     settled = found
@@ -41,7 +39,6 @@ fn sweep_from_every_start(made: Puzzle, settled: Settled, limit: Size) -> Settle
 
   var found = settled
   for start in 0..settled.size {
-    invariant is_progress(made, settled, found, limit)
     invariant every finding: Finding {
       if finding.sweep.start < start and is_found(made, settled, limit, finding) {
         records(found, finding)
@@ -78,6 +75,8 @@ fn follow(made: Puzzle, settled: Settled, sweep: Sweep, limit: Size, edit found:
   for length in 0..longest(sweep, settled.size) {
     invariant lists_trails(trails, made, settled, sweep, length)
     invariant every shorter in 1..=length { are_few(made, settled, sweep, shorter, limit) }
+
+    // So far, all that it has settled follows by the method, and it has missed nothing.
     invariant is_progress(made, settled, found, limit) and includes(found, old found)
     invariant every finding: Finding {
       if finding.sweep == sweep
@@ -87,27 +86,12 @@ fn follow(made: Puzzle, settled: Settled, sweep: Sweep, limit: Size, edit found:
       }
     }
 
-    spec shorter = trails
     trails = lengthened(made, settled, sweep, trails)
-    prove lists_trails(trails, made, settled, sweep, length + 1) by {
-      method.lengthening_lists_trails(shorter, trails, made, settled, sweep, length)
-    }
-
     proof method.list_counts_trails(trails, made, settled, sweep, length + 1, limit)
     if trails.size > limit { return }
     spec before = found
     settle_shared(trails, sweep, edit found)
     proof method.sharing_is_progress(made, settled, sweep, length + 1, limit, trails, before, found)
-    proof method.sharing_misses_nothing(
-      made,
-      settled,
-      sweep,
-      length + 1,
-      limit,
-      trails,
-      before,
-      found,
-    )
   }
 }
 
@@ -117,8 +101,6 @@ fn settle_shared(trails: [Trail], sweep: Sweep, edit found: Settled) {
   claim method.adds_shared(trails, sweep, trails[0].size, old found, found)
 
   for at, pass in trails[0] {
-    invariant method.adds_shared(trails, sweep, at, old found, found)
-
     if trails.all(trail => trail[at] == pass) { found[step_of(sweep, at)] = pass }
   }
 }
@@ -130,8 +112,6 @@ fn lengthened(made: Puzzle, settled: Settled, sweep: Sweep, trails: [Trail]) -> 
 
   var longer = List<Trail>()
   for done, trail in trails {
-    invariant method.are_lengthened(longer, trails[..done], made, settled, sweep)
-
     passes = next_passes(made, settled, sweep, trail)
     added = passes.map(pass => trail + [pass])
     proof method.one_more_lengthened(longer, added, trails, done, passes, made, settled, sweep)
@@ -154,8 +134,6 @@ fn next_passes(made: Puzzle, settled: Settled, sweep: Sweep, trail: [Pass]) -> L
     invariant every pass: Pass {
       passes.has(pass) == (pass.stitch < id and method.goes_on(made, settled, sweep, trail, pass))
     }
-
-    invariant passes.all_distinct(pass => pass)
 
     forward = Pass { stitch: StitchId(id), from: stitch.first, to: stitch.last }
     backward = Pass { stitch: StitchId(id), from: stitch.last, to: stitch.first }
@@ -188,7 +166,6 @@ fn can_number(made: Puzzle, settled: Settled, step: Int, pass: Pass) -> Bool {
   claim result
     == (method.suits_sheet(made, step, pass) and method.suits_settled(settled, step, pass))
 
-  proof method.key_suits(made, settled, step)
   if made.stitches[pass.stitch].side != side_at(step) { return false }
   if step == 0 and not can_end_at(made.stitches, pass.from) { return false }
   if step == settled.size - 1 and not can_end_at(made.stitches, pass.to) { return false }

@@ -47,23 +47,6 @@ pub proof fn ending_shows_what_settles(
     if is_final(made, end, limit) and (every given in told { has_key_at(made, end, given) }) {
       includes(end, after)
     }
-  } by {
-    prove includes(end, before)
-  }
-}
-
-pub proof fn telling_loses_nothing(
-  made: Puzzle,
-  told: [Size],
-  settled: Settled,
-  limit: Int,
-  next: Size,
-) {
-  require follows_from(made, told, settled, limit), next < settled.size
-  claim follows_from(made, told + [next], settled.with_item_at(next, made.key[next]), limit)
-
-  prove every step in 0..settled.size {
-    if settles(made, told, limit, step) { settles(made, told + [next], limit, step) }
   }
 }
 
@@ -89,17 +72,6 @@ pub proof fn settling_loses_nothing(
   } by {
     fewer_trails(made, less, more, sweep, trail)
   }
-
-  prove every length in 1..=finding.length { are_few(made, more, sweep, length, limit) } by {
-    prove are_few(made, less, sweep, length, limit)
-    prove every list: List<Trail> {
-      if misses_none(list, made, less, sweep, length) {
-        misses_none(list, made, more, sweep, length)
-      }
-    }
-  }
-
-  prove is_shared(made, more, finding)
 }
 
 // Wherever the needle goes through, it adds a stitch to each side. Only the ends are left over.
@@ -111,20 +83,12 @@ proof fn only_ends_are_uneven(made: Puzzle, hole: Hole, sewn: Int) {
     == Int(made.key[0].from == hole)
       + if made.key[sewn - 1].to != hole { 0 } else if sewn % 2 == 1 { 1 } else { -1 }
 
-  prove has_same_ends(made.key[sewn - 1], made.stitches[sewn - 1])
-  prove (made.stitches[sewn - 1].side is :front) == (sewn % 2 == 1)
-
-  if sewn > 1 {
-    only_ends_are_uneven(made, hole, sewn - 1)
-    prove made.key[sewn - 2].to == made.key[sewn - 1].from
-  }
+  if sewn > 1 { only_ends_are_uneven(made, hole, sewn - 1) }
 }
 
-pub proof fn key_suits(made: Puzzle, settled: Settled, step: Int) {
+proof fn key_suits(made: Puzzle, settled: Settled, step: Int) {
   require follows_key(made, settled), 0 <= step < made.key.size
   claim suits_sheet(made, step, made.key[step]) and suits_settled(settled, step, made.key[step])
-
-  prove made.stitches[..made.key.size] == made.stitches
 
   only_ends_are_uneven(made, made.key[step].from, made.key.size)
   only_ends_are_uneven(made, made.key[step].to, made.key.size)
@@ -198,15 +162,6 @@ pub spec fn goes_on(
     and every earlier in trail { earlier.stitch != pass.stitch }
 }
 
-proof fn one_pass_longer(made: Puzzle, settled: Settled, sweep: Sweep, trail: [Pass]) {
-  require trail.size > 0
-
-  spec start = trail[..trail.size - 1]
-  claim is_trail(made, settled, sweep, trail)
-    == (is_trail(made, settled, sweep, start)
-      and goes_on(made, settled, sweep, start, trail[trail.size - 1]))
-}
-
 pub spec fn are_lengthened(
   longer: [Trail],
   trails: [Trail],
@@ -249,40 +204,7 @@ pub proof fn one_more_lengthened(
       and added[at][size] == passes[at]
   }
 
-  prove added.all_distinct(trail => trail)
   prove not trails[..done].has(trails[done])
-  prove every trail in added { not longer.has(trail) }
-  prove (longer + added).all_distinct(trail => trail)
-  prove every trail: Trail {
-    if trail.size > 0
-        and trail[..trail.size - 1] == trails[done]
-        and passes.has(trail[trail.size - 1]) {
-      added.has(trail)
-    }
-  } by {
-    prove trail == trails[done] + [trail[trail.size - 1]]
-  }
-}
-
-pub proof fn lengthening_lists_trails(
-  trails: [Trail],
-  longer: [Trail],
-  made: Puzzle,
-  settled: Settled,
-  sweep: Sweep,
-  length: Size,
-) {
-  require lists_trails(trails, made, settled, sweep, length),
-    are_lengthened(longer, trails, made, settled, sweep)
-  claim lists_trails(longer, made, settled, sweep, length + 1)
-
-  prove every trail: Trail {
-    if trail.size > 0 {
-      longer.has(trail) == (trail.size == length + 1 and is_trail(made, settled, sweep, trail))
-    }
-  } by {
-    one_pass_longer(made, settled, sweep, trail)
-  }
 }
 
 spec fn all_agree(trails: [Trail], at: Int) -> Bool {
@@ -350,35 +272,7 @@ pub proof fn sharing_is_progress(
     }
   } by {
     at = place_of(sweep, step)
-    prove 0 <= at < length and all_agree(trails, at)
     finding = Finding { sweep, length, at, pass: trails[0][at] }
-    prove is_shared(made, settled, finding)
     finding_is_true(made, settled, limit, finding)
-  }
-}
-
-pub proof fn sharing_misses_nothing(
-  made: Puzzle,
-  settled: Settled,
-  sweep: Sweep,
-  length: Size,
-  limit: Int,
-  trails: [Trail],
-  before: Settled,
-  after: Settled,
-) {
-  require follows_key(made, settled), follows_key(made, before)
-  require lists_trails(trails, made, settled, sweep, length),
-    adds_shared(trails, sweep, length, before, after)
-  claim every finding: Finding {
-    if finding.sweep == sweep
-        and finding.length == length
-        and is_found(made, settled, limit, finding) {
-      records(after, finding)
-    }
-  } by {
-    prove every trail in trails { trail[finding.at] == finding.pass }
-    prove all_agree(trails, finding.at)
-    prove place_of(sweep, step_at(sweep, finding.at)) == finding.at
   }
 }
