@@ -9,14 +9,61 @@ mirrored back, with just enough stitches numbered to leave one route. The key nu
     stet build
     tmp/main designs/heart.txt tmp/heart --title "Heart"
 
-That saves puzzle.svg and key.svg in tmp/heart, and prints:
+That saves puzzle.svg, key.svg and nudges.txt in tmp/heart, and prints:
 
-    Saved puzzle.svg and key.svg: 27 stitches, 2 numbered.
+    Saved puzzle.svg, key.svg and nudges.txt: 27 stitches, 2 numbered.
     Print both on A4 paper.
+    Level: easy. Seed: 1. Nudges: 0.
 
 Add `--seed 2`, or any other number, to try another back for the same front. The same chart and seed
 always give the same puzzle. In designs/, the crosses, house, boat and heart make short puzzles, and
 the tulip and star make long ones.
+
+## Levels
+
+The puzzle sheet shows its level, which says how many possibilities a member has to keep in mind at
+once.
+
+A *trail* is an unbroken stretch of thread with consecutive numbers, odd on the front and even on the
+back, that repeats no stitch. A stitch sewn each way is two trails. A trail has to agree with the
+printed numbers, and with the numbers and directions that are *settled*. Stitch 1 has to start, and
+the last to finish, at a hole with more stitches on the front than the back.
+
+1. Start from number 1, the last, or any that's printed or settled. List every trail of just that
+   number.
+2. If the list has more trails than the *limit*, abandon it. Otherwise, wherever all its trails give
+   a number the same stitch and direction, that's settled.
+3. Lengthen every trail by one number, in every possible way, and return to step 2. Keep going
+   upward, or keep going downward, until the numbers run out.
+
+Repeat from every start, both ways, until nothing more settles. Nothing begins settled, since a
+printed number has no direction. A puzzle is `easy` if a limit of 5 settles every stitch, else
+`medium` if 20 does, else `hard` if 80 does, else `fiendish`.
+
+### Asking for a level
+
+    tmp/main designs/house.txt tmp/house --level easy --seed 18
+
+That tries 100 seeds in order, from `--seed` upward, and saves the first puzzle of exactly that
+level. It stops early at the largest seed, 9223372036854775807. To get the same three files again,
+give the printed seed to `--seed`, with the same title. If no seed has the level, nothing is saved,
+and it names the nearest. Some designs never reach some levels.
+
+    one-thread: no hard puzzle with seeds 40 to 139: the nearest is medium, with seed 42
+
+Asking can take 100 times as long as making one puzzle, and prints nothing until it's done. That's
+up to about 10 seconds for a sample. For 60 stitches it's from half a minute to several minutes, and
+a tangled design could take over an hour.
+
+### Nudges
+
+When a member is stuck, read out the next line of nudges.txt:
+
+    1 front C1 to A3
+    6 back C4 to E3
+
+Each gives the lowest number that a limit of 5 leaves unsettled, after the nudges above it. With all
+of them, that limit settles every stitch. An easy puzzle's file is empty.
 
 ## Printing
 
@@ -73,11 +120,19 @@ block of stitches may need more than a quarter of them numbered.
 - Both sheets are handed the same paper. Going by the sizes of their drawings and labels, it's the
   smallest on which, upright or on its side, every label comes to 6 points inside the margins.
   They're found too large only if no paper will do, and are then handed A0.
+- The level is true. The method settles every stitch as the key has it within that level's limit, if
+  it has one, and within no easier level's, in whatever order you take the starts. src/method.stet
+  says what the method is.
+- With the nudges, a limit of 5 settles every stitch. Each is for the lowest number that it couldn't
+  settle with the earlier ones. A puzzle has none just if it's easy.
+- With `--level`, the puzzle has that level, and its seed is the first of the 100 that does. That
+  seed makes the same sheets and nudges by itself.
 
-It's also proved that no run reads more than 20001 bytes of its input.
+It's also proved that no run reads more than 20001 bytes of its input, that `--level` doesn't give up
+if one of its seeds has the level, and that the folder isn't made or opened until there's a puzzle.
 
-The proofs stop at the layout, the labels and the choice of paper. Writing those as SVG is only
-tested.
+The proofs stop at the layout, the labels, the choice of paper, the level, the seed and which numbers
+are nudged. Writing those as SVG or text is only tested.
 
 **Checked on every run,** before anything is saved. It's proved that no sheets are made unless these
 checks pass, and that the first two test just what's said here. The third's measuring is only tested.
@@ -98,5 +153,9 @@ checks pass, and that the first two test just what's said here. The third's meas
 - The page: that it has the chosen paper's size and is turned whichever way draws it larger, that
   the drawing is centred inside its margins, and that the second line names that paper. The same
   script measures this on every size of grid.
-- Saving, and that a key is never left beside another puzzle, even if a run is cut short or two run
-  at once. Also that saving harms neither the named chart nor what a link in the folder leads to.
+- The wording of the nudges and the third line, and that the sheet shows the level, clear of all
+  else. test/grade_sheets.py works out the level and the nudges again from the pictures.
+- Which level and seed are named as the nearest, and the message if every seed is too crowded.
+- Saving, and that neither a key nor nudges are ever left beside another puzzle, even if a run is cut
+  short or two run at once. Also that saving harms neither the named chart nor what a link in the
+  folder leads to.
