@@ -64,6 +64,13 @@ fn make_sheets(design: Design, options: Options, widest_gap: Int) -> sheet.Sheet
     }
   }
 
+  claim every seed in options.seed..=min(options.seed + 99, Int.max_value()) {
+    if sheet.make(design, seed, options.title, widest_gap) returns other
+        and options.level == other.level {
+      succeeds and result.seed <= seed
+    }
+  }
+
   claim before seeds.first_with_level(first: lowest, last: highest) {
     lowest == options.seed and highest == min(options.seed + 99, Int.max_value())
   }
