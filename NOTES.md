@@ -1,7 +1,10 @@
 # Notes
 
 ## Open questions
-None.
+- Should the puzzle show every crossing as it's sewn, as the key does? The ticket on crossings asks
+  for that in "our pictures", but each one would tell a member which of two stitches came first,
+  against rule 7. So the rule is kept: the puzzle follows the ticket only where its printed numbers
+  already say which came first. To go further, the owner would have to give up rule 7.
 
 ## Rules that must always hold
 1. The front of the puzzle is my design, with no stitch added, moved or left out.
@@ -20,6 +23,7 @@ None.
 12. With the nudges I can finish within the easy limit, and none tells me what I could already have
     settled.
 13. The printed seed, without `--level`, gives me the same three files.
+14. If I sew by the key, every crossing on my cloth looks as the key shows it.
 
 ## Other rules
 - The thread begins and ends on the front, so the back always has one stitch fewer. The loose ends
@@ -31,6 +35,9 @@ None.
 - A back stitch can have any length and slope, and may lie right behind a front stitch. It only uses
   holes that the front does.
 - A back stitch that would run over a hole that's in use is drawn curving around it.
+- On the puzzle, an unnumbered thread lies as if it had the lowest number that its side doesn't
+  print. Of two unnumbered threads, the one whose holes come later in reading order, as seen from the
+  front, is on top.
 - A crowded grid is spread out. If that isn't enough, another back is tried, and after eight backs
   the design is refused and nothing is saved.
 - On the key, each number has an arrow that points along its thread, the way the needle goes.
