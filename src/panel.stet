@@ -126,10 +126,16 @@ pub fn Label.size_and_baseline(self) -> (Int, Int) {
   if @number < 100 { (14, 5) } else { (11, 4) }
 }
 
+// One side's threads, from the lowest to the top. A later stitch lies over an earlier one, but only
+// the labels can say which that is, so a crossing tells no more than the sheet's numbers do.
+fn Panel.stack(self, side: Side, labels: Map<Stitch, Label>) -> List<Thread> {
+  @threads(side).sorted_by(thread => labels.get(thread.stitch)?.number else 0)
+}
+
 // The panel's top left corner is at the origin.
 pub fn Panel.draw(self, side: Side, labels: Map<Stitch, Label>) -> Html {
   threads = @threads(side)
-  strands = threads.map(thread => @strand(thread.curve, thread_color(side)))
+  strands = @stack(side, labels).map(thread => @strand(thread.curve, thread_color(side)))
   badges =
     threads.filter_map(thread => labels.get(thread.stitch).map(label => @badge(thread, label)))
   """

@@ -278,9 +278,9 @@ def count_routes(numbers):
     return sum(go_on(hole, None, set(numbers)) for hole in holes)
 
 
-def run_program(chart, seed):
+def run_program(chart, seed, *options):
     """Returns the lines that it prints, and the pages of its puzzle and key."""
-    command = [os.environ["PROGRAM"], "-", "guild/sheets", "--seed", str(seed)]
+    command = [os.environ["PROGRAM"], "-", "guild/sheets", "--seed", str(seed), *options]
     printed = subprocess.check_output(command, input=chart, text=True).splitlines()
     print(*printed)
     pages = [ElementTree.parse(f"guild/sheets/{name}.svg").getroot() for name in ["puzzle", "key"]]

@@ -1,0 +1,98 @@
+#!/usr/bin/env python3
+"""Finds where threads cross in the built program's pictures, and checks which one is on top."""
+import collections
+import itertools
+import random
+import sys
+
+sys.dont_write_bytecode = True
+from solve_sheets import (CROSSES, FLAG, LARGEST_GRID, LARGEST_LATTICE, TWO_ROWS, drawing_on,
+                          points_along, random_chart, read_side, run_program, with_class)
+
+# The chart, seed and options, what's printed, and every crossing as (top, under).
+CASES = [
+    ("o-o\n X|\no o\n", 4, [], "7 stitches, 2", "easy", 0, {(3, 1)}),
+    ("o o\n|/|\no |\n| |\no-o\n", 5, [], "9 stitches, 3", "easy", 0, {(4, 2)}),
+    ("o o\n|X|\no-o\n|/|\no o\n", 7, [], "15 stitches, 5", "easy", 0, {(13, 3), (8, 6)}),
+    (". o .\n  |\\\no o o\n \\  |\no o o\n \\ \\|\n. o-o\n", 7, [], "15 stitches, 3", "easy", 0,
+     {(4, 2), (6, 4)}),
+    ("o-o o\n|\\|/\no-o o\n /|\\|\no o o\n", 6, [], "19 stitches, 5", "easy", 0,
+     {(4, 2), (14, 4), (16, 12)}),
+    ("o-o\n|\no-o\n X|\no o\n", 9, ["--level", "medium"], "11 stitches, 2", "medium", 1, {(7, 3)}),
+    ("o-o-o\n", 1, [], "3 stitches, 1", "easy", 0, set()),
+]
+
+Thread = collections.namedtuple("Thread", "stitch number line")
+
+
+def threads_on(page, side):
+    """Returns the side's threads in the order that they're painted, so the last is on top."""
+    sheet = drawing_on(page)
+    [panel] = with_class(sheet, side)
+    groups = with_class(panel, "stitch")
+    numbers, _, _ = read_side(sheet, side)
+    for part in panel[:list(panel).index(groups[-1])]:
+        assert part.get("class") != "number", "a thread covers a number or its arrow"
+        assert not part.findall("*[@r='6.5']"), "a thread covers a dark hole"
+    for edge, color, _ in groups:
+        assert edge.get("d") == color.get("d") and edge.get("stroke") == "#fffdf7"
+        assert float(edge.get("stroke-width")) > float(color.get("stroke-width")), "no pale edges"
+    lines = [points_along(group[0].get("d")) for group in groups]
+    return [Thread(stitch, numbers[stitch], line) for stitch, line in zip(numbers, lines)]
+
+
+def is_left_of(point, start, end):
+    return ((point - start) / (end - start)).imag < 0
+
+
+def cross(one, other):
+    """Says whether the threads cross anywhere but at a hole."""
+    ones, others = ([complex(*point) for point in line[:-1:10] + line[-1:]]
+                    for line in [one.line, other.line])
+    return any(
+        not {a, b} & {c, d} & {ones[0], ones[-1]}
+        and is_left_of(a, c, d) != is_left_of(b, c, d) and is_left_of(c, a, b) != is_left_of(d, a, b)
+        for a, b in zip(ones, ones[1:]) for c, d in zip(others, others[1:])
+    )
+
+
+def crossings_on(page):
+    return [
+        (top, under)
+        for side in ["front", "back"]
+        for under, top in itertools.combinations(threads_on(page, side), 2) if cross(top, under)
+    ]
+
+
+def check_case(chart, seed, options, counts, level, nudges, expected):
+    printed, pages = run_program(chart, seed, *options)
+    assert printed == [f"Saved puzzle.svg, key.svg and nudges.txt: {counts} numbered.",
+                       "Print both on A4 paper.", f"Level: {level}. Seed: {seed}. Nudges: {nudges}."]
+    for page in pages:
+        assert {(top.number, under.number) for top, under in crossings_on(page)} == expected
+
+
+def check_chart(chart, seed):
+    """Returns a word for each kind of crossing that was checked."""
+    _, (_, key) = run_program(chart, seed)
+    kinds = []
+    for top, under in crossings_on(key):
+        assert top.number > under.number, "the key can't be sewn as it's drawn"
+        kinds.append("curved" if max(len(top.line), len(under.line)) > 2 else top.stitch[0])
+    return kinds
+
+
+def main():
+    for case in CASES:
+        check_case(*case)
+
+    cases = [(random_chart(random.Random(seed))[0], seed) for seed in range(60)]
+    cases += [(chart, seed) for chart in [FLAG, CROSSES, TWO_ROWS] for seed in range(10)]
+    cases += [(LARGEST_LATTICE, 1), (LARGEST_GRID, 1)]
+    kinds = collections.Counter(kind for case in cases for kind in check_chart(*case))
+    print(kinds)
+    assert kinds.keys() == {"front", "back", "curved"}, "a kind wasn't tried"
+
+
+if __name__ == "__main__":
+    main()
