@@ -129,7 +129,15 @@ pub fn Label.size_and_baseline(self) -> (Int, Int) {
 // One side's threads, from the lowest to the top. A later stitch lies over an earlier one, but only
 // the labels can say which that is, so a crossing tells no more than the sheet's numbers do.
 fn Panel.stack(self, side: Side, labels: Map<Stitch, Label>) -> List<Thread> {
-  @threads(side).sorted_by(thread => labels.get(thread.stitch)?.number else 0)
+  stand_in = lowest_unprinted(side, labels)
+  @threads(side).sorted_by(thread => labels.get(thread.stitch)?.number else stand_in)
+}
+
+// An unnumbered thread lies as if it had this number, and so over any that's plainly earlier.
+fn lowest_unprinted(side: Side, labels: Map<Stitch, Label>) -> Int {
+  var number = if side is :front { 1 } else { 2 }
+  while labels.any((_, label) => label.number == number) { number += 2 }
+  number
 }
 
 // The panel's top left corner is at the origin.

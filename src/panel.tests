@@ -17,6 +17,29 @@ test "not even the SVG's source gives the order away" {
   }
 }
 
+test "threads are stacked by their numbers, and the unnumbered keep their reading order" {
+  // Each thread's number, or 0, in reading order. Then which threads lie from the lowest to the
+  // top.
+  (side, numbers, expected) = each(
+    (Side.front, [0, 0, 0, 0], [0, 1, 2, 3]),
+    (Side.front, [7, 3, 1, 5], [2, 1, 3, 0]),
+    (Side.front, [7, 0, 0, 1], [3, 1, 2, 0]),
+    (Side.front, [0, 0, 3, 1], [3, 2, 0, 1]),
+    (Side.front, [3, 0, 0, 0], [1, 2, 3, 0]),
+    (Side.back, [0, 8, 2, 0], [2, 0, 3, 1]),
+    (Side.back, [8, 0, 4, 2], [3, 2, 1, 0]),
+  )
+  design = chart.parse("o-o-o-o-o")
+  stitches = design.stitches.map(stitch => Stitch.between(side, stitch.first, stitch.last))
+  var labels = Map<Stitch, Label>()
+  for at, number in numbers {
+    if number > 0 { labels[stitches[at]] = Label { number } }
+  }
+
+  stack = panel_of(design.corner, stitches.reversed()).stack(side, labels)
+  expect stack.map(thread => thread.stitch) == expected.map(at => stitches[at])
+}
+
 test "a crowded design is spread out until its numbers can be read" {
   design = chart.parse("o-o-o . . . .\n" + "|X|X|\no-o-o\n".repeat(2))
   panel = panel_of(design.corner, puzzle.make(design, 1).stitches)

@@ -72,10 +72,31 @@ def check_case(chart, seed, options, counts, level, nudges, expected):
         assert {(top.number, under.number) for top, under in crossings_on(page)} == expected
 
 
+def check_puzzle(page):
+    """Predicts each crossing from the printed numbers alone, and so shows that it gives nothing more
+    away. Yields whether they tell which thread is later, and how many of the two are numbered."""
+    for side, first in [("front", 1), ("back", 2)]:
+        threads = threads_on(page, side)
+        unprinted = set(range(first, 2 * len(threads) + 1, 2)) - {each.number for each in threads}
+
+        def possible(thread):
+            return {thread.number} if thread.number else unprinted
+
+        def height(thread):
+            return min(possible(thread)), sorted((int(hole[1:]), hole[0]) for hole in thread.stitch[1])
+
+        for under, top in itertools.combinations(threads, 2):
+            if cross(top, under):
+                assert max(possible(top)) > min(possible(under)), "the numbers rule a crossing out"
+                assert height(top) > height(under), "a crossing tells more than the numbers do"
+                is_told = min(possible(top)) > max(possible(under))
+                yield f"{'told' if is_told else 'untold'} by {bool(top.number) + bool(under.number)}"
+
+
 def check_chart(chart, seed):
-    """Returns a word for each kind of crossing that was checked."""
-    _, (_, key) = run_program(chart, seed)
-    kinds = []
+    """Returns a name for each kind of crossing that was checked."""
+    _, (puzzle, key) = run_program(chart, seed)
+    kinds = list(check_puzzle(puzzle))
     for top, under in crossings_on(key):
         assert top.number > under.number, "the key can't be sewn as it's drawn"
         kinds.append("curved" if max(len(top.line), len(under.line)) > 2 else top.stitch[0])
@@ -91,7 +112,8 @@ def main():
     cases += [(LARGEST_LATTICE, 1), (LARGEST_GRID, 1)]
     kinds = collections.Counter(kind for case in cases for kind in check_chart(*case))
     print(kinds)
-    assert kinds.keys() == {"front", "back", "curved"}, "a kind wasn't tried"
+    assert kinds.keys() == {"front", "back", "curved", "told by 2", "told by 1", "untold by 1",
+                            "untold by 0"}, "a kind wasn't tried"
 
 
 if __name__ == "__main__":
