@@ -128,7 +128,17 @@ pub fn Label.size_and_baseline(self) -> (Int, Int) {
 
 // One side's threads, from the lowest to the top. A later stitch lies over an earlier one, but only
 // the labels can say which that is, so a crossing tells no more than the sheet's numbers do.
-fn Panel.stack(self, side: Side, labels: Map<Stitch, Label>) -> List<Thread> {
+pub fn Panel.stack(self, side: Side, labels: Map<Stitch, Label>) -> List<Thread> {
+  claim layout.shows_side(result, @stitches, side, @corner)
+  claim every upper in 0..result.size {
+    every lower in 0..upper {
+      if labels.get(result[lower].stitch) is some(under)
+          and labels.get(result[upper].stitch) is some(over) {
+        under.number <= over.number
+      }
+    }
+  }
+
   stand_in = lowest_unprinted(side, labels)
   @threads(side).sorted_by(thread => labels.get(thread.stitch)?.number else stand_in)
 }
@@ -142,6 +152,8 @@ fn lowest_unprinted(side: Side, labels: Map<Stitch, Label>) -> Int {
 
 // The panel's top left corner is at the origin.
 pub fn Panel.draw(self, side: Side, labels: Map<Stitch, Label>) -> Html {
+  claim Panel.stack(self, side, labels) returned _
+
   threads = @threads(side)
   strands = @stack(side, labels).map(thread => @strand(thread.curve, thread_color(side)))
   badges =

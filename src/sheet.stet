@@ -1,12 +1,13 @@
 // Puts the two sides of the cloth on a page, as an SVG file.
 import markup
 import random
-import ./cloth { Design, Stitch }
+import ./cloth { Design, Side, Stitch }
 import ./level { Level }
 import ./nudges
 import ./panel { Label, Panel }
 import ./paper { Measures, Paper }
 import ./puzzle { Puzzle }
+import ./route { Hint }
 
 // Lengths are in the picture's pixels.
 const margin = 48
@@ -112,6 +113,42 @@ fn key_labels(made: Puzzle) -> Map<Stitch, Label> {
   }
 
   labels
+}
+
+// Whoever sews by the key never has to pass a thread under one that's already there.
+pub proof fn key_is_stacked_as_sewn(made: Puzzle, sides: Panel, side: Side, early: Int, late: Int) {
+  require 0 <= early < late < made.key.size
+
+  spec stack = sides.stack(side, key_labels(made))
+  claim every one, first in stack {
+    every other, second in stack {
+      if first.stitch == made.stitches[made.key[early].stitch]
+          and second.stitch == made.stitches[made.key[late].stitch] {
+        one < other
+      }
+    }
+  }
+}
+
+// Nor does the puzzle put one numbered thread over another with a higher number.
+pub proof fn hints_are_stacked_as_sewn(
+  made: Puzzle,
+  sides: Panel,
+  side: Side,
+  early: Hint,
+  late: Hint,
+) {
+  require made.hints.has(early), made.hints.has(late), early.step < late.step
+
+  spec stack = sides.stack(side, puzzle_labels(made))
+  claim every one, first in stack {
+    every other, second in stack {
+      if first.stitch == made.stitches[early.stitch]
+          and second.stitch == made.stitches[late.stitch] {
+        one < other
+      }
+    }
+  }
 }
 
 fn puzzle_sheet(made: Puzzle, grade: Level, sides: Panel, title: Str) -> Drawing {
