@@ -19,6 +19,18 @@ Add `--seed 2`, or any other number, to try another back for the same front. The
 always give the same puzzle. In designs/, the crosses, house, boat and heart make short puzzles, and
 the tulip and star make long ones.
 
+## Crossings
+
+On cloth, a new stitch lies over any that it crosses. So on the key, where two threads cross, the
+later one is drawn on top, with its pale edges. That goes for curved threads too, and for the back,
+which is seen from its own side. Threads that only meet at a hole may lie either way. The dark holes,
+the numbers and the arrows are above every thread.
+
+The puzzle does the same wherever its printed numbers already say which thread is later: if both are
+numbered, or if one's number is below or above all that the other could have. Its other crossings may
+lie either way and are no clue, since true ones would give the order away. Compare your cloth with
+the key.
+
 ## Levels
 
 The puzzle sheet shows its level, which says how many possibilities a member has to keep in mind at
@@ -117,6 +129,8 @@ block of stitches may need more than a quarter of them numbered.
 - The puzzle's labels are just those numbers, with no arrows. The key's labels number every stitch
   in order, and name the hole that its arrow should point to. Each sheet is handed its own labels,
   and is saved under its own name.
+- Each side's threads are put in a stack, with none lost or added. By the key's labels, every thread
+  is above those sewn before it. By the puzzle's, that holds among the numbered ones.
 - Both sheets are handed the same paper. Going by the sizes of their drawings and labels, it's the
   smallest on which, upright or on its side, every label comes to 6 points inside the margins.
   They're found too large only if no paper will do, and are then handed A0.
@@ -131,8 +145,8 @@ block of stitches may need more than a quarter of them numbered.
 It's also proved that no run reads more than 20001 bytes of its input, that `--level` doesn't give up
 if one of its seeds has the level, and that the folder isn't made or opened until there's a puzzle.
 
-The proofs stop at the layout, the labels, the choice of paper, the level, the seed and which numbers
-are nudged. Writing those as SVG or text is only tested.
+The proofs stop at the layout, the labels, the stack, the choice of paper, the level, the seed and
+which numbers are nudged. Writing those as SVG or text is only tested.
 
 **Checked on every run,** before anything is saved. It's proved that no sheets are made unless these
 checks pass, and that the first two test just what's said here. The third's measuring is only tested.
@@ -150,6 +164,9 @@ checks pass, and that the first two test just what's said here. The third's meas
 - The SVG: that it shows the layout and the labels, which way the arrows point, the key's list, and
   that nothing else on the puzzle gives the order away. test/solve_sheets.py measures the sheets of
   fixed and random charts, and solves the smaller ones from their pictures alone.
+- That the threads are painted in the stack's order, below the holes and numbers, and where the
+  puzzle's unnumbered ones lie. test/cross_sheets.py finds the crossings in both pictures, and
+  predicts the puzzle's from its printed numbers alone.
 - The page: that it has the chosen paper's size and is turned whichever way draws it larger, that
   the drawing is centred inside its margins, and that the second line names that paper. The same
   script measures this on every size of grid.
