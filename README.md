@@ -122,18 +122,17 @@ block of stitches may need more than a quarter of them numbered.
   chart means.
 - The key fits the numbers, and no other route does. No route can start on the back.
 - Every number is needed. Without any one of them, a second route would fit.
-- Each side is laid out with one thread for each of its stitches, from hole to hole inside the grid.
-  On the back, left and right are swapped, and top and bottom aren't. The holes that are marked as
-  in use are just those that the needle goes through.
-- The layout is the same in whatever order the stitches were sewn.
-- The puzzle's labels are just those numbers, with no arrows. The key's labels number every stitch
-  in order, and name the hole that its arrow should point to. Each sheet is handed its own labels,
-  and is saved under its own name.
-- Each side's threads are put in a stack, with none lost or added. By the key's labels, every thread
-  is above those sewn before it. By the puzzle's, that holds among the numbered ones.
-- Both sheets are handed the same paper. Going by the sizes of their drawings and labels, it's the
-  smallest on which, upright or on its side, every label comes to 6 points inside the margins.
-  They're found too large only if no paper will do, and are then handed A0.
+- Each side has one thread for each of its stitches, which ends at that stitch's two holes. On the
+  back, left and right are swapped, and top and bottom aren't. The dark holes are just those that the
+  needle goes through.
+- Where a thread runs, and where its number would go, don't depend on the order of sewing.
+- The puzzle has just the needed numbers, with no arrows. The key numbers every stitch in order, with
+  an arrow for the hole where it ends. Neither sheet is saved under the other's name.
+- On each side of the key, a later thread is above an earlier one. On the puzzle, that holds among
+  the numbered threads.
+- Both sheets get the same paper. It's the smallest on which, upright or on its side, both drawings
+  fit inside the margins with every stitch's number at 6 points or more. They're called too large
+  only if no paper will do, and then get A0.
 - The level is true. The method settles every stitch as the key has it within that level's limit, if
   it has one, and within no easier level's, in whatever order you take the starts. src/method.stet
   says what the method is.
@@ -145,8 +144,12 @@ block of stitches may need more than a quarter of them numbered.
 It's also proved that no run reads more than 20001 bytes of its input, that `--level` doesn't give up
 if one of its seeds has the level, and that the folder isn't made or opened until there's a puzzle.
 
-The proofs stop at the layout, the labels, the stack, the choice of paper, the level, the seed and
-which numbers are nudged. Writing those as SVG or text is only tested.
+The proofs cover what the program decides to show. That the SVG and the text really show it, at the
+size that was worked out, is only tested.
+
+Nothing proves or tests that the same threads cross on the key as on your cloth. A back stitch that's
+drawn curved can miss threads that it really crosses, or cross one that it really lies along.
+REVIEWS.md has examples.
 
 **Checked on every run,** before anything is saved. It's proved that no sheets are made unless these
 checks pass, and that the first two test just what's said here. The third's measuring is only tested.
@@ -161,10 +164,11 @@ checks pass, and that the first two test just what's said here. The third's meas
 - That every good chart is accepted, with a grid that reaches its farthest holes, and that a mistake
   is reported in the right place. Also that one of over 20000 bytes is refused, and nothing saved.
 - That a puzzle is found which can be drawn clearly, and how soon.
-- The SVG: that it shows the layout and the labels, which way the arrows point, the key's list, and
-  that nothing else on the puzzle gives the order away. test/solve_sheets.py measures the sheets of
-  fixed and random charts, and solves the smaller ones from their pictures alone.
-- That the threads are painted in the stack's order, below the holes and numbers, and where the
+- The SVG: that it shows those threads, holes and numbers, that the front's stitches are straight,
+  which way the arrows point, the key's list, and that nothing else on the puzzle gives the order
+  away. test/solve_sheets.py measures the sheets of fixed and random charts, and solves the smaller
+  ones from their pictures alone.
+- That the threads are painted from the lowest up, below the holes and numbers, and where the
   puzzle's unnumbered ones lie. test/cross_sheets.py finds the crossings in both pictures, and
   predicts the puzzle's from its printed numbers alone.
 - The page: that it has the chosen paper's size and is turned whichever way draws it larger, that
