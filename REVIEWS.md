@@ -49,3 +49,60 @@ dashes.
 5. **An arrow can blur a crossing on the key,** as README.md allows. On the back of designs/tulip.txt
    with `--seed 6`, the arrow of 22 covers one pale edge of 24, which lies over it. The other edge
    still shows. In a very dense design, the tip reached both.
+
+## 2027-01-08, a second review, at 5767381
+
+### What was tried
+- Saving over private, write-protected and hard-linked files, and with a full disk or a kill injected
+  at each write, sync, rename and removal. No key or nudges were ever left beside another puzzle.
+- `--level`, with every level on every sample from four starting seeds, two of them negative. Each
+  puzzle and each "nearest" agreed with running the seeds one by one. All 3,000 of those went on A4.
+- 2,000 runs on borders, satin stitch, trellises, darning and symmetric motifs, compared with the
+  program from before the ticket on crossings. Nothing changed but the order of the files' lines.
+- 400 dense or tangled designs, of which the slowest took 16 seconds, and all 5,435 designs on 2 by 3
+  or 1 by 8 holes, either way up. None was refused, and their pictures passed the checks in test/.
+- The crossings of 23,933 different charts against straight threads, the 23 given cases, odd paths
+  and options, and sheets in a wider font.
+
+### Bugs
+**1. Running again makes a private key readable by everyone.** With the usual umask of 022:
+
+    tmp/main designs/house.txt out
+    chmod 600 out/*
+    tmp/main designs/house.txt out --title House
+
+- Right answer: all three files stay private. The key and the nudges give the solution away, so they're
+  what an editor would hide in a shared folder, and she has only changed the title.
+- What it did: puzzle.svg kept mode 600, but key.svg and nudges.txt became 644. It exits with 0, and
+  gives no warning.
+
+**The first review's bug is still there,** and isn't confined to rows of dashes. It showed on 2 of the
+23,933 charts. With this one and no options, 14 (D2 to D1) crosses over 4 (G1 to B2) on cloth, but the
+key swings 4 above row 1, where it crosses nothing:
+
+    o-o---o-o o-o-o
+     \
+    o-o---o       o-----o
+
+### For the owner to decide
+1. **A run that saves nothing can still delete the last key and nudges,** as NOTES.md allows. After
+   the first command above, `(ulimit -f 8; tmp/main designs/house.txt out --seed 2)` stands in for a
+   full disk. It exits with 3, complains only of puzzle.svg, and leaves just the old puzzle. No file
+   gives the seed, so getting that key back means remembering it or searching. Write-protecting the
+   three files doesn't help: the run is refused for puzzle.svg, and the other two are gone. (This
+   review ran as root, so that refusal was injected with strace.) Should the old set be kept?
+2. **Asking for a level can take minutes with nothing to show,** as README.md warns. On a full lattice
+   of 6 by 6 holes, `--level easy` was silent for four and a half minutes, and every seed was fiendish.
+3. **The key can show a crossing where the cloth has one thread ending at a hole under another.** This
+   is like the first review's second question, and 16 of the 23,933 charts had it. Here the key draws
+   38 (A3 to C4) across 14 (C3 to C5), which curves around C4:
+
+       o o-o-o o
+        \ /|\ /
+       o X o X o
+       |/ \|/ \|
+       o-o-o-o-o
+       |\ /|\ /|
+       o X o X o
+        / \|/ \
+       o o-o-o o
