@@ -15,6 +15,14 @@ fn make_link(target: Path, at: Path) {
   })
 }
 
+fn set_mode(name: Str, mode: Int) {
+  scenarios.main_host().edit_disk(disk => {
+    with Fs, Disk, FileInfo, FileControl = edit disk { file_details.chmod("sheets/{name}", mode) }
+  })
+}
+
+const names = ["puzzle.svg", "key.svg", "nudges.txt"]
+
 fn saved_files() -> (Text?, Text?, Text?) {
   (read_file("sheets/puzzle.svg"), read_file("sheets/key.svg"), read_file("sheets/nudges.txt"))
 }
@@ -88,6 +96,47 @@ test "a file that can't be read or saved has its own exit code" with scenarios {
 
     expect run_command("dashes.txt dashes.txt").exit_code == 3
     expect read_file("dashes.txt") == dashes
+  })
+}
+
+test "a run that has no room for the puzzle, or for the key, keeps the last files" with scenarios {
+  (kilobytes, name) = each((8, "puzzle.svg"), (18, "key.svg"))
+  with_tool(() => {
+    expect run_command("- sheets", input: samples.house).exit_code == 0
+    before = saved_files()
+    scenarios.main_host().edit_disk(disk => { disk.max_file_size = kilobytes * 1024 })
+    ended = run_command("- sheets --seed 2", input: samples.house)
+    expect saved_files() == before
+    expect ended
+      == CommandResult { exit_code: 3, stderr: "one-thread: \"sheets/{name}\": it's too large\n" }
+  })
+}
+
+test "a write-protected file is named, and all three are kept" with scenarios {
+  name = each(names)
+  with_tool(() => {
+    expect run_command("- sheets", input: samples.house).exit_code == 0
+    before = saved_files()
+    set_mode(name, 0o444)
+    ended = run_command("dashes.txt sheets")
+    expect saved_files() == before
+    expect ended.exit_code == 3 and ended.stderr.contains(name)
+  })
+}
+
+test "a folder in the puzzle's place is named, and a chart kept as the nudges still works"
+    with scenarios {
+  with_tool(() => {
+    scenarios.write_file("sheets/puzzle.svg/keep.txt", "A folder is in the puzzle's place.\n")
+    scenarios.write_file("sheets/nudges.txt", "o-o-o\n")
+    expect run_command("- sheets", input: samples.house) == CommandResult {
+      exit_code: 3,
+      stderr: "one-thread: \"sheets/puzzle.svg\": it's a folder\n",
+    }
+
+    expect run_command("sheets/nudges.txt again") == CommandResult {
+      stdout: summary("3 stitches, 1 numbered", on_a4, "Level: easy. Seed: 1. Nudges: 0."),
+    }
   })
 }
 
