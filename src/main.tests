@@ -1,5 +1,6 @@
 // These tests run the real main on a simulated machine.
 import file_details
+import system
 import server/scenarios { CommandResult, check_concurrent, read_file, run_command }
 import ./samples
 
@@ -137,6 +138,90 @@ test "a folder in the puzzle's place is named, and a chart kept as the nudges st
     expect run_command("sheets/nudges.txt again") == CommandResult {
       stdout: summary("3 stitches, 1 numbered", on_a4, "Level: easy. Seed: 1. Nudges: 0."),
     }
+  })
+}
+
+// What may be in the place of one of the three files.
+type Occupant = nothing | file(Mode) | link | empty_folder | full_folder
+
+table Mode      | bits: Int {
+  private       | 0o600
+  for_the_group | 0o660
+  for_everyone  | 0o666
+  runnable      | 0o750
+  read_only     | 0o444
+}
+
+fn Occupant.blocks_saving(self) -> Bool { self is :file(:read_only) | :empty_folder | :full_folder }
+
+fn fill_folder(occupants: [Occupant; 3]) {
+  scenarios.write_file("sheets/other.txt", "other")
+  set_mode("other.txt", 0o400)
+  for at, name in names {
+    match occupants[at] {
+      :nothing => {}
+      :file(mode) => {
+        scenarios.write_file("sheets/{name}", "old {name}")
+        set_mode(name, mode.bits)
+      }
+      :link => make_link("other.txt", at: "sheets/{name}")
+      :empty_folder => scenarios.main_host().run_function(() => io.make_folders("sheets/{name}"))
+      :full_folder => scenarios.write_file("sheets/{name}/keep.txt", "keep")
+    }
+  }
+}
+
+data Found { name: Text, kind: system.FileKind, mode: Int, contents: Text? }
+
+// Everything in the folder, even if it's hidden.
+fn folder_contents() -> List<Found> {
+  scenarios.main_host().run_function(() => io.walk("sheets", _ => true).map(entry => {
+    details = file_details.metadata(entry.path, follow: false) else panic("it was listed")
+    contents: Text? = if details.kind is :file { io.read_text(entry.path) } else { none }
+    Found { name: entry.name, kind: details.kind, mode: details.mode, contents }
+  }))
+}
+
+// The three files that a run saves for a small chart, and that run.
+fn small_files() -> List<Text> {
+  sheets = sheet.make(chart.parse(dashes), 1, "T")
+  [sheets.puzzle_svg, sheets.key_svg, sheets.nudges_text()]
+}
+
+fn save_small_files() -> CommandResult { run_command("dashes.txt sheets --title T") }
+
+test "whatever is in the folder, a run saves all three or changes nothing" (
+  occupants: [Occupant; 3],
+) with scenarios {
+  with_tool(() => {
+    fill_folder(occupants)
+    before = folder_contents()
+    ended = save_small_files()
+    blocked = [0, 1, 2].filter(at => occupants[at].blocks_saving()).map(at => names[at])
+    if blocked.is_empty() {
+      expect ended.exit_code == 0
+      expect names.map(name => read_file("sheets/{name}") else "lost") == small_files()
+      expect folder_contents().size == 4
+    } else {
+      expect folder_contents() == before
+      expect ended.exit_code == 3 and blocked.any(name => ended.stderr.contains(name))
+    }
+  })
+}
+
+test "wherever the room runs out, a run names that file and changes nothing" with scenarios {
+  occupant: Occupant = each(:nothing, :file(:private), :link)
+  sheets = sheet.make(chart.parse(samples.house), 1, "T")
+  sizes = [sheets.puzzle_svg.size, sheets.key_svg.size, sheets.nudges_text().size]
+  at = each(0..3)
+  room = sizes[..at].sum() + each(0, sizes[at] - 1)
+  with_tool(() => {
+    fill_folder([occupant; 3])
+    before = folder_contents()
+    scenarios.main_host().edit_disk(disk => { disk.free_bytes = room })
+    ended = run_command("- sheets --title T", input: samples.house)
+    expect folder_contents() == before
+    expect ended.exit_code == 3 and ended.stderr.contains(names[at])
   })
 }
 
