@@ -225,6 +225,15 @@ test "wherever the room runs out, a run names that file and changes nothing" wit
   })
 }
 
+test "private files stay private when the title is changed" with scenarios {
+  with_tool(() => {
+    expect run_command("- sheets", input: samples.house).exit_code == 0
+    for name in names { set_mode(name, 0o600) }
+    expect run_command("- sheets --title House", input: samples.house).exit_code == 0
+    expect folder_contents().map(found => found.mode) == [0o600, 0o600, 0o600]
+  })
+}
+
 test "two runs at once can't leave one's puzzle beside the other's key or nudges" with scenarios {
   other = each("o-o o-o", samples.house)
   with_tool(() => check_concurrent("dashes.txt sheets", "- sheets", second_input: other))
