@@ -1,4 +1,5 @@
 // These tests run the real main on a simulated machine.
+import arrays
 import file_details
 import system
 import server/scenarios { CommandResult, check_concurrent, read_file, run_command }
@@ -231,6 +232,35 @@ test "private files stay private when the title is changed" with scenarios {
     for name in names { set_mode(name, 0o600) }
     expect run_command("- sheets --title House", input: samples.house).exit_code == 0
     expect folder_contents().map(found => found.mode) == [0o600, 0o600, 0o600]
+  })
+}
+
+test "a replaced file keeps its permissions, and any other gets the usual ones" (
+  occupants: [Occupant; 3],
+) with scenarios {
+  replaceable = arrays.map(occupants, occupant => if occupant.blocks_saving() {
+    Occupant.nothing
+  } else {
+    occupant
+  })
+
+  umask = each(0o022, 0o077)
+  with_tool(() => {
+    fill_folder(replaceable)
+    scenarios.main_host().edit_disk(disk => { disk.default_umask = umask })
+    expect save_small_files().exit_code == 0
+    for at, name in names {
+      expected = if replaceable[at] is :file(mode) { mode.bits } else { 0o666 & ~umask }
+      expect folder_contents().first_where(found => found.name == name)?.mode == expected
+    }
+  })
+}
+
+test "wherever a run is cut short, nothing that it has written is more open" with scenarios {
+  with_tool(() => {
+    fill_folder([:file(:private); 3])
+    _ = simulate(() => save_small_files())
+    for found in folder_contents() { expect (found.mode & 0o077) == 0 }
   })
 }
 
