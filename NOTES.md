@@ -24,6 +24,9 @@
     settled.
 13. The printed seed, without `--level`, gives me the same three files.
 14. If I sew by the key, every crossing on my cloth looks as the key shows it.
+15. A run that's refused, or has no room to save, costs me no file.
+16. Replacing a file keeps its permissions, and it's never more open while it's being saved.
+17. A puzzle is never left with another puzzle's key or nudges.
 
 ## Other rules
 - The thread begins and ends on the front, so the back always has one stitch fewer. The loose ends
@@ -53,10 +56,13 @@
 - A drawing that doesn't fill its page's height is at the top.
 - A long title is set smaller, to stay on one line of the page. If a font is so wide that it would
   still reach the margin, it's cut off there.
-- A run that has a puzzle makes its folder if need be, and replaces any puzzle.svg, key.svg and
-  nudges.txt there. If one is a link, the link is replaced, and what it leads to is left alone. If
-  saving fails partway, the folder may be left with a puzzle that lacks its key or its nudges, but
-  never with another puzzle's. Runs that share a folder take turns.
+- Runs that share a folder take turns.
+- A file also counts as one that can't be written if a pipe or a device is in its place, or if I
+  couldn't give the new one its group. If several can't, only the first is named, in the order puzzle,
+  key, nudges.
+- A folder that had to be made stays, empty, if the files then can't be saved.
+- A run that's killed may leave hidden drafts, such as `.key.svg.….saving~`, each with its file's
+  permissions. The next run that saves there removes them.
 - A run is refused if the chart that it names is one of those three files. That isn't checked for a
   chart on standard input.
 - The exit code is 1 for a mistake in the chart, a chart that's too long, a design that's too

@@ -19,6 +19,17 @@ Add `--seed 2`, or any other number, to try another back for the same front. The
 always give the same puzzle. In designs/, the crosses, house, boat and heart make short puzzles, and
 the tulip and star make long ones.
 
+## Saving
+
+A run that has a puzzle makes its folder if need be, and replaces any puzzle.svg, key.svg and
+nudges.txt there. Each keeps its permissions, so a private key stays private. A new file gets the
+usual ones. So does one that replaces a link, and what the link leads to is left alone.
+
+All three are written before any is replaced, so there has to be room for both sets. If one can't be
+written, because there's no room, it's write-protected or a folder is in its place, the run names it,
+exits with 3 and leaves the folder's files as they were. A run that's killed, or a disk that fails at
+the last moment, may leave a puzzle without its key or nudges, but never with another puzzle's.
+
 ## Crossings
 
 On cloth, a new stitch lies over any that it crosses. So on the key, where two threads cross, the
@@ -179,4 +190,4 @@ checks pass, and that the first two test just what's said here. The third's meas
 - Which level and seed are named as the nearest, and the message if every seed is too crowded.
 - Saving, and that neither a key nor nudges are ever left beside another puzzle, even if a run is cut
   short or two run at once. Also that saving harms neither the named chart nor what a link in the
-  folder leads to.
+  folder leads to, that a run which can't write a file changes nothing, and that permissions are kept.

@@ -1,6 +1,8 @@
 // one-thread CHART FOLDER [--title TEXT] [--seed N] [--level WORD]
 import cli
+import file_changes { PendingFile, SaveOptions }
 import io
+import system { Disk }
 import ./chart
 import ./cloth { Design }
 import ./level { Level }
@@ -37,7 +39,10 @@ claim never uses files except [
   io.Folder.lock,
   io.Folder.stat,
   io.Folder.remove,
-  io.Folder.save,
+  file_changes.with_uncommitted_file_in,
+  Disk.write_at,
+  Disk.sync,
+  PendingFile.commit,
 ]
 
 // No folder is made or changed until there's a puzzle to put in it.
@@ -89,8 +94,30 @@ fn is_a_sheet(file: Path, folder: io.Folder) -> Bool {
   )
 }
 
+// Writes a hidden file that can take this name, with the permissions of the file that has it now.
+// It fails if that one may not be written. The draft is dropped unless `finish` commits it.
+fn with_draft(
+  folder: io.Folder,
+  name: Str,
+  contents: [u8],
+  finish: fn(PendingFile) fails io.Error,
+) {
+  claim before file_changes.with_uncommitted_file_in(_, path) { path == name } except [finish]
+  claim before Disk.write_at(_, at, data) { at == 0 and data == contents } except [finish]
+
+  is_link = folder.stat(name)?.kind == :link
+  options = SaveOptions { mode: 0o666, overwrite: if is_link { :link } else { :writable } }
+  file_changes.with_uncommitted_file_in(folder, name, options, draft => {
+    if Disk.write_at(draft.file, 0, contents) is :failed(reason) { fail folder.error(name, reason) }
+
+    // Some disks only say that they're full at a sync, and the commit's would be too late.
+    if Disk.sync(draft.file, whole: true) is :failed(reason) { fail folder.error(name, reason) }
+    finish(draft)
+  })
+}
+
 fn save_sheets(options: Options, sheets: sheet.Sheets) {
-  claim before io.Folder.save(_, name, contents) {
+  claim before with_draft(_, name, contents) {
     (name == "puzzle.svg" and contents == sheets.puzzle_svg.bytes)
       or (name == "key.svg" and contents == sheets.key_svg.bytes)
       or (name == "nudges.txt" and contents == sheets.nudges_text().bytes)
@@ -100,13 +127,19 @@ fn save_sheets(options: Options, sheets: sheet.Sheets) {
   _lock = folder.lock()
   if options.chart.path() is some(file) and is_a_sheet(file, folder) { fail ChartInTheWay {} }
 
-  // These go first, so that a run that's cut short can't leave them beside a new puzzle.
-  folder.remove("nudges.txt")
-  folder.remove("key.svg")
-  if folder.stat("puzzle.svg")?.kind == :link { folder.remove("puzzle.svg") }
-  folder.save("puzzle.svg", sheets.puzzle_svg)
-  folder.save("key.svg", sheets.key_svg)
-  folder.save("nudges.txt", sheets.nudges_text())
+  // Nothing is replaced until all three are written.
+  with_draft(folder, "puzzle.svg", sheets.puzzle_svg, puzzle => {
+    with_draft(folder, "key.svg", sheets.key_svg, key => {
+      with_draft(folder, "nudges.txt", sheets.nudges_text(), nudges => {
+        // These go first, so that a run that's cut short can't leave them beside a new puzzle.
+        folder.remove("nudges.txt")
+        folder.remove("key.svg")
+        puzzle.commit()
+        key.commit()
+        nudges.commit()
+      })
+    })
+  })
 }
 
 fn paper_advice(readable_on: Paper?) -> Text {

@@ -17,9 +17,11 @@ fn make_link(target: Path, at: Path) {
   })
 }
 
+// It's synced, so that a power cut can't undo it.
 fn set_mode(name: Str, mode: Int) {
-  scenarios.main_host().edit_disk(disk => {
-    with Fs, Disk, FileInfo, FileControl = edit disk { file_details.chmod("sheets/{name}", mode) }
+  scenarios.main_host().run_function(() => {
+    file_details.chmod("sheets/{name}", mode)
+    io.sync("sheets/{name}")
   })
 }
 
@@ -260,7 +262,8 @@ test "wherever a run is cut short, nothing that it has written is more open" wit
   with_tool(() => {
     fill_folder([:file(:private); 3])
     _ = simulate(() => save_small_files())
-    for found in folder_contents() { expect (found.mode & 0o077) == 0 }
+    expect folder_contents().filter(found => (found.mode & 0o077) != 0).map(found => found.name)
+      == []
   })
 }
 
