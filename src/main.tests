@@ -349,6 +349,17 @@ test "a chart that's one of the sheets is kept, however the paths are spelled" w
   })
 }
 
+test "a chart from a pipe replaces the old nudges" with scenarios {
+  with_tool(() => {
+    scenarios.write_file("sheets/nudges.txt", "1 front A1 to B1\n")
+    expect run_command("- sheets", input: samples.house) == CommandResult {
+      stdout: summary("21 stitches, 3 numbered", on_a4, "Level: medium. Seed: 1. Nudges: 2."),
+    }
+
+    expect read_file("sheets/nudges.txt") == "1 front C1 to A3\n6 back C4 to E3\n"
+  })
+}
+
 // Both sheets have to be pages of this many millimetres.
 fn expect_sheets(text: Str, counts: Str, advice: Str, grade: Str, width: Int, height: Int) {
   scenarios.write_file("chart.txt", text)

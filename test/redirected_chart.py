@@ -1,11 +1,24 @@
 #!/usr/bin/env python3
 """Redirects the built program's standard input from files, which a simulated machine can't do."""
+import itertools
 import os
 import pathlib
 import subprocess
 
-CHART = "o-o-o\n"
+CHART = "\n\no-o-o\n"
 NAMES = ["puzzle.svg", "key.svg", "nudges.txt"]
+
+# The ways to give the program a file as its chart.
+WAYS = [
+    '"$PROGRAM" {file} out',
+    '"$PROGRAM" - out < {file}',
+    '"$PROGRAM" - ./out/ < {file}',
+    '"$PROGRAM" /dev/stdin out < {file}',
+    'ln -sf {file} link && "$PROGRAM" - out < link',
+    'ln -f {file} twin && "$PROGRAM" - out < twin',
+    '"$PROGRAM" - out <> {file}',
+    '(read first && read second && "$PROGRAM" - out) < {file}',
+]
 
 
 def run(script):
@@ -25,7 +38,15 @@ def assert_refused(script):
 
 
 def main():
-    assert_refused('"$PROGRAM" - out < out/nudges.txt')
+    for name, way in itertools.product(NAMES, WAYS):
+        assert_refused(way.format(file=f"out/{name}"))
+
+    for way in WAYS:
+        code, _, complaint = run("cp out/key.svg out/chart.txt && " + way.format(file="out/chart.txt"))
+        assert (code, complaint) == (0, ""), way
+        assert pathlib.Path("out/chart.txt").read_text() == CHART
+
+    assert run('cat out/nudges.txt | "$PROGRAM" - out')[0] == 0, "a pipe can't be traced"
 
 
 if __name__ == "__main__":
