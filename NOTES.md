@@ -63,8 +63,6 @@
 - A folder that had to be made stays, empty, if the files then can't be saved.
 - A run that's killed may leave hidden drafts, such as `.key.svg.….saving~`, each with its file's
   permissions. The next run that saves there removes them.
-- A run is refused if the chart that it names is one of those three files. That isn't checked for a
-  chart on standard input.
 - The exit code is 1 for a mistake in the chart, a chart that's too long, a design that's too
   crowded or a level that isn't found, 2 for a wrong option or a chart that can't be read or would
   be replaced, and 3 if the files can't be saved. Sheets that are too large even for A0 still

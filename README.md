@@ -30,6 +30,11 @@ written, because there's no room, it's write-protected or a folder is in its pla
 exits with 3 and leaves the folder's files as they were. A run that's killed, or a disk that fails at
 the last moment, may leave a puzzle without its key or nudges, but never with another puzzle's.
 
+If the chart is one of those three files, the run exits with 2 and changes nothing. That goes for a
+chart that you name, and for one that standard input is redirected from, as in
+`- out < out/nudges.txt`. A pipe can't be traced to its file, so it isn't checked:
+`cat out/nudges.txt | tmp/main - out` replaces the chart.
+
 ## Crossings
 
 On cloth, a new stitch lies over any that it crosses. So on the key, where two threads cross, the
@@ -189,5 +194,6 @@ checks pass, and that the first two test just what's said here. The third's meas
   else. test/grade_sheets.py works out the level and the nudges again from the pictures.
 - Which level and seed are named as the nearest, and the message if every seed is too crowded.
 - Saving, and that neither a key nor nudges are ever left beside another puzzle, even if a run is cut
-  short or two run at once. Also that saving harms neither the named chart nor what a link in the
-  folder leads to, that a run which can't write a file changes nothing, and that permissions are kept.
+  short or two run at once. Also that saving harms neither a named or redirected chart nor what a
+  link in the folder leads to, that a run which can't write a file changes nothing, and that
+  permissions are kept.

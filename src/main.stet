@@ -2,7 +2,7 @@
 import cli
 import file_changes { PendingFile, SaveOptions }
 import io
-import system { Disk }
+import system { Disk, Stdin }
 import ./chart
 import ./cloth { Design }
 import ./level { Level }
@@ -29,7 +29,7 @@ claim before io.Reader.read_all(_, max_bytes) {
   max_bytes == 20_000 and not io.Reader.read_all called
 }
 
-claim never uses Stdin except [io.reader_or_stdin, io.Reader.read_all]
+claim never uses Stdin except [io.reader_or_stdin, io.Reader.read_all, Stdin.stat_file]
 
 claim never uses files except [
   io.reader_or_stdin,
@@ -87,8 +87,19 @@ fn make_sheets(design: Design, options: Options, widest_gap: Int) -> sheet.Sheet
 
 type ChartInTheWay {}
 
-fn is_a_sheet(file: Path, folder: io.Folder) -> Bool {
-  stat = io.stat(file) else return false
+// The file that standard input is redirected from. This has to be asked before any of it is read.
+fn redirected_file() -> io.Stat? {
+  if Stdin.stat_file() is :ok(stat) { stat } else { none }
+}
+
+fn stat_of_chart(file: cli.FileOrDash, redirected: io.Stat?) -> io.Stat? {
+  if file.path() is some(path) { return io.stat(path) }
+
+  // /dev/stdin also finds a file that was partly read already, or is open for writing too.
+  redirected else io.stat("/dev/stdin")
+}
+
+fn is_a_sheet(stat: io.Stat, folder: io.Folder) -> Bool {
   ["puzzle.svg", "key.svg", "nudges.txt"].any(
     name => folder.stat(name) is some(saved) and saved.is_same_file(stat)
   )
@@ -116,7 +127,7 @@ fn with_draft(
   })
 }
 
-fn save_sheets(options: Options, sheets: sheet.Sheets) {
+fn save_sheets(options: Options, redirected: io.Stat?, sheets: sheet.Sheets) {
   claim before with_draft(_, name, contents) {
     (name == "puzzle.svg" and contents == sheets.puzzle_svg.bytes)
       or (name == "key.svg" and contents == sheets.key_svg.bytes)
@@ -125,7 +136,9 @@ fn save_sheets(options: Options, sheets: sheet.Sheets) {
 
   folder = io.Folder.open_or_create(options.folder.path())
   _lock = folder.lock()
-  if options.chart.path() is some(file) and is_a_sheet(file, folder) { fail ChartInTheWay {} }
+  if stat_of_chart(options.chart, redirected) is some(stat) and is_a_sheet(stat, folder) {
+    fail ChartInTheWay {}
+  }
 
   // Nothing is replaced until all three are written.
   with_draft(folder, "puzzle.svg", sheets.puzzle_svg, puzzle => {
@@ -153,6 +166,7 @@ fn main() -> u8 { run(panel.max_hole_gap) }
 
 fn run(widest_gap: Int) -> u8 {
   options = cli.read<Options>("one-thread") catch e { return cli.report(e) }
+  redirected = redirected_file()
   text = read_chart(options.chart) catch e {
     if e.reason is :too_large {
       return io.report(1, "one-thread: a chart can be at most {max_chart_bytes} bytes")
@@ -166,7 +180,7 @@ fn run(widest_gap: Int) -> u8 {
     return io.report(1, "one-thread: {e}")
   }
 
-  save_sheets(options, sheets) catch e {
+  save_sheets(options, redirected, sheets) catch e {
     return match e {
       ChartInTheWay(_) =>
         io.report(2, "one-thread: a sheet would replace the chart: choose another folder")
