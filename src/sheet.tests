@@ -14,6 +14,14 @@ test "the puzzle shows its level" {
   expect make(chart.parse(samples.house), 1, "").puzzle_svg.count(">Level: medium<") == 1
 }
 
+test "the puzzle says that its crossings are no clue, and the key doesn't" {
+  sheets = make(chart.parse(samples.crosses), 1, "")
+  warning = ">Crossings are no clue: the thread on top may have been sewn first.<"
+  expect sheets.puzzle_svg.count(warning) == 1 and not sheets.key_svg.contains("no clue")
+  expect (sheets.made.hints.size, sheets.level, sheets.nudged_steps.size) == (3, :medium, 1)
+  expect sheets.readable_on == :a4
+}
+
 test "a back stitch near the front's left edge is drawn near the right" {
   (front, some(back)) = running_stitch("").puzzle_svg.cut_text(`class="back"`) else panic("no back")
   expect front.contains("M 0.0 0.0 Q 44.0 0.0 88.0 0.0")
