@@ -32,6 +32,8 @@ CROSSES = "o o o\n X X\no o o\n X X\no o o"
 LARGEST_LATTICE = "\n| | | | | |\n".join(["o-o-o-o-o-o"] * 6)
 LARGEST_GRID = ("\n" * 10).join(["o-o-o-o-o-o " + ". " * 14 + "o-o-o-o-o-o"] * 6)
 
+WARNING = "Crossings are no clue: the thread on top may have been sewn first."
+
 PIECES = 400  # A curved thread is measured as this many straight ones.
 
 # In millimetres, from the smallest up.
@@ -246,10 +248,10 @@ def read_sheet(page):
 
 
 def level_on(page):
-    """Returns the level, which has to be on a line of its own, below all else and inside the edge."""
+    """Returns the level, which has to be on a line below the rules, and inside the edge."""
     sheet = drawing_on(page)
     [footer] = with_class(sheet, "footer")
-    *rules, level = footer
+    rules, [level] = [line for line in footer if not line.get("class")], with_class(footer, "level")
     (_, top), size = arguments_of(footer, "translate"), float(sheet.get("font-size"))
     last_rule, baseline = top + max(float(rule.get("y")) for rule in rules), top + float(level.get("y"))
     _, (_, _, _, cloth_bottom) = place_on_page(sheet, "back")
@@ -258,6 +260,22 @@ def level_on(page):
     assert baseline + size / 3 < height, "the level is cut off"
     assert height == last_rule + 52, "the level has made the drawing taller"
     return level.text.removeprefix("Level: ")
+
+
+def assert_warns_of_crossings(puzzle, key):
+    """The warning has to be at the rules' size, and on the level's line, where it takes no paper."""
+    sheet = drawing_on(puzzle)
+    [footer] = with_class(sheet, "footer")
+    warnings = [line for line in footer if line.text == WARNING]
+    assert len(warnings) == 1, "the puzzle doesn't say that crossings are no clue"
+    assert WARNING not in "".join(key.itertext()), "the key says that crossings are no clue"
+
+    [warning], [level] = warnings, with_class(footer, "level")
+    assert set(warning.keys()) == {"class", "x", "y"} and warning.get("y") == level.get("y")
+    letter = 0.6 * float(sheet.get("font-size"))  # Wider than the average in Georgia or a fallback.
+    (left, _), start = arguments_of(footer, "translate"), float(warning.get("x"))
+    assert start > letter * (len(level.text) + 2), "the warning touches the level"
+    assert left + start + letter * len(WARNING) < float(sheet.get("viewBox").split()[2]), "cut off"
 
 
 def count_routes(numbers):
@@ -292,6 +310,7 @@ def make_puzzle(chart, seed):
     printed, pages = run_program(chart, seed)
     assert_right_paper(pages, printed[1:-1])
     assert printed[-1].startswith(f"Level: {level_on(pages[0])}. Seed: {seed}. ")
+    assert_warns_of_crossings(*pages)
     (puzzle, *spoilers), (key, arrows, listed) = map(read_sheet, pages)
     assert not any(spoilers) and puzzle.keys() == key.keys()
     assert all(number in [None, key[stitch]] for stitch, number in puzzle.items())
