@@ -1,10 +1,7 @@
 # Notes
 
 ## Open questions
-- Should the puzzle show every crossing as it's sewn, as the key does? The ticket on crossings asks
-  for that in "our pictures", but each one would tell a member which of two stitches came first,
-  against rule 7. So the rule is kept: the puzzle follows the ticket only where its printed numbers
-  already say which came first. To go further, the owner would have to give up rule 7.
+None.
 
 ## Rules that must always hold
 1. The front of the puzzle is my design, with no stitch added, moved or left out.
@@ -47,7 +44,8 @@
 - The back is drawn beside the front, or below it if the cloth is more than twice as wide as tall.
 - The white border is part of the drawing. So the ink stops short of the 10 mm margins, and a narrow
   cloth is left of centre, in line with the text.
-- The puzzle's level is on a line below its rules, in that border. The key doesn't show it.
+- The puzzle's level is on a line below its rules, in that border, with the warning about crossings
+  to its right. The key doesn't show the level.
 - A nudge may be for a printed number, to give its direction. A later nudge may make an earlier one
   needless.
 - With `--level`, a seed that's too crowded is passed over, but counts as one of the 100. If they all

@@ -44,8 +44,8 @@ the numbers and the arrows are above every thread.
 
 The puzzle does the same wherever its printed numbers already say which thread is later: if both are
 numbered, or if one's number is below or above all that the other could have. Its other crossings may
-lie either way and are no clue, since true ones would give the order away. Compare your cloth with
-the key.
+lie either way, since true ones would give the order away. So every puzzle sheet says "Crossings are
+no clue: the thread on top may have been sewn first." Compare your cloth with the key.
 
 ## Levels
 
@@ -190,8 +190,9 @@ checks pass, and that the first two test just what's said here. The third's meas
 - The page: that it has the chosen paper's size and is turned whichever way draws it larger, that
   the drawing is centred inside its margins, and that the second line names that paper. The same
   script measures this on every size of grid.
-- The wording of the nudges and the third line, and that the sheet shows the level, clear of all
-  else. test/grade_sheets.py works out the level and the nudges again from the pictures.
+- The wording of the nudges and the third line, and that the sheet shows the level and the warning
+  about crossings, clear of all else. test/grade_sheets.py works out the level and the nudges again
+  from the pictures.
 - Which level and seed are named as the nearest, and the message if every seed is too crowded.
 - Saving, and that neither a key nor nudges are ever left beside another puzzle, even if a run is cut
   short or two run at once. Also that saving harms neither a named or redirected chart nor what a

@@ -17,6 +17,7 @@ const panel_gap = 40
 const line_height = 28
 const min_text_width = 900
 const list_column_width = 200
+const level_width = 190
 
 pub type Sheets {
   pub readonly made: Puzzle,
@@ -166,9 +167,11 @@ fn puzzle_sheet(made: Puzzle, grade: Level, sides: Panel, title: Str) -> Drawing
   var lines = List<Html>()
   for at, rule in rules { lines.push("<text y='{at * line_height}'>{rule}</text>\n") }
 
-  // The level goes in the white border below the footer, so that it can't call for larger paper.
+  // These share a line in the white border below the footer, so they can't call for larger paper.
   height = rules.size * line_height
   lines.push("<text class='level' y='{height}' font-weight='bold'>Level: {grade.name}</text>\n")
+  warning = "Crossings are no clue: the thread on top may have been sewn first."
+  lines.push("<text class='warning' x='{level_width}' y='{height}'>{warning}</text>\n")
   draw(sides, title, puzzle_labels(made), Footer { lines, height })
 }
 
