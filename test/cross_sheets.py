@@ -22,6 +22,16 @@ CASES = [
     ("o-o-o\n", 1, [], "3 stitches, 1", "easy", 0, set()),
 ]
 
+# Backs with a curved stitch: the chart and seed, the counts, the holes that the needle goes through,
+# and the crossings that the key has to show.
+CURVED_CASES = [
+    ("o---o-o---o-o\n\n            o-o-o-o\n", 1, "13 stitches, 1",
+     "C1 D1 J2 I2 H2 I2 F1 G1 H2 G2 F1 D1 C1 A1", {(6, 2), (8, 2), (10, 2), (8, 6)}),
+    ("o-o---o-o o-o-o\n \\\no-o---o       o-----o\n", 1, "17 stitches, 2",
+     "K2 H2 H1 G1 B2 A2 B1 D1 B2 A1 B1 A1 B2 D2 D1 E1 F1 G1", {(14, 4), (12, 6)}),
+    ("o---o-o---o-o---o-----o\n", 1, "11 stitches, 2", "A1 C1 F1 G1 D1 C1 D1 F1 I1 G1 I1 L1", set()),
+]
+
 Thread = collections.namedtuple("Thread", "stitch number line")
 
 
@@ -72,6 +82,16 @@ def check_case(chart, seed, options, counts, level, nudges, expected):
         assert {(top.number, under.number) for top, under in crossings_on(page)} == expected
 
 
+def check_curved_case(chart, seed, counts, holes, expected):
+    printed, (_, key) = run_program(chart, seed)
+    assert printed == [f"Saved puzzle.svg, key.svg and nudges.txt: {counts} numbered.",
+                       "Print both on A4 paper.", f"Level: easy. Seed: {seed}. Nudges: 0."]
+    listed = [step[-1].text for step in with_class(key, "step")]
+    assert listed == [" → ".join(ends) for ends in itertools.pairwise(holes.split())], "another back"
+    missing = expected - {(top.number, under.number) for top, under in crossings_on(key)}
+    assert not missing, f"the key leaves out {sorted(missing)}"
+
+
 def check_puzzle(page):
     """Predicts each crossing from the printed numbers alone, and so shows that it gives nothing more
     away. Yields whether they tell which thread is later, and how many of the two are numbered."""
@@ -106,6 +126,8 @@ def check_chart(chart, seed):
 def main():
     for case in CASES:
         check_case(*case)
+    for case in CURVED_CASES:
+        check_curved_case(*case)
 
     cases = [(random_chart(random.Random(seed))[0], seed) for seed in range(60)]
     cases += [(chart, seed) for chart in [FLAG, CROSSES, TWO_ROWS] for seed in range(10)]
