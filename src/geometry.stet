@@ -73,6 +73,32 @@ pub fn Curve.shares_an_end(self, other: Curve) -> Bool {
   @ends_at(other.start) or @ends_at(other.end)
 }
 
+// The point's x is the share of the way from start to end, and its y is how far it is to one side
+// of the curve there.
+fn Curve.place_of(self, point: Point) -> Point {
+  (across, down, span) = (@end.x - @start.x, @end.y - @start.y, @span())
+  (x, y) = (point.x - @start.x, point.y - @start.y)
+  share = (x * across + y * down) / span.powi(2)
+  Point { x: share, y: (x * down - y * across) / span - 4.0 * @bow * share * (1.0 - share) }
+}
+
+const crossing_pieces = 200
+
+// Whether the other curve passes from one side of this to the other, between this one's ends.
+pub fn Curve.crosses(self, other: Curve) -> Bool {
+  var from = @place_of(other.start)
+  for piece in 1..=crossing_pieces {
+    to = @place_of(other.at(F64(piece) / F64(crossing_pieces)))
+    if (from.y < 0.0) != (to.y < 0.0) and 0.0 < from.toward(to, from.y / (from.y - to.y)).x < 1.0 {
+      return true
+    }
+
+    from = to
+  }
+
+  false
+}
+
 // The top left and bottom right corners of a box that holds the curve, with a margin.
 fn Curve.bounds(self, margin: F64) -> (Point, Point) {
   room = margin + @bow.abs()

@@ -1,6 +1,7 @@
 // Draws either side of the cloth, as SVG.
 import markup
 import ./cloth { Hole, Side, Stitch, column_letter }
+import ./crossings
 import ./geometry { Curve, Point }
 import ./layout { Thread, seen_at }
 import ./legibility
@@ -26,6 +27,7 @@ pub type Panel {
   claim layout.shows_side(@back, @stitches, :back, @corner)
   claim can_be_read(@front, @stitches, :front, @corner, @hole_gap)
   claim can_be_read(@back, @stitches, :back, @corner, @hole_gap)
+  claim crossings.are_true(@front) and crossings.are_true(@back)
 
 // Returns none if the stitches are too crowded to read, even at the widest gap.
 pub fn Panel.new(corner: Hole, stitches: [Stitch], widest_gap: Int = max_hole_gap) -> Panel? {

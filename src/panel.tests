@@ -1,3 +1,4 @@
+import random
 import ./chart
 import ./puzzle
 import ./samples
@@ -48,6 +49,24 @@ test "a crowded design is spread out until its numbers can be read" {
   }
 
   expect Panel(panel.corner, panel.stitches, widest_gap: min_hole_gap) is none
+}
+
+// Long stitches between a few rows have to pass close to holes, and so are often bowed.
+fn tangled_back(seed: Int) -> List<Stitch> {
+  var rng = random.new(seed), stitches = List<Stitch>()
+  rows = 2 + rng.below(2)
+  while stitches.size < 5 {
+    (one, other) =
+      (samples.hole(rng.below(rows), rng.below(10)), samples.hole(rng.below(rows), rng.below(10)))
+    if one != other { stitches.push_unique(Stitch.between(:back, one, other)) }
+  }
+
+  stitches
+}
+
+test "however a back is tangled, it's drawn with the cloth's crossings" (seed: Int) {
+  panel = Panel(samples.hole(2, 9), tangled_back(seed)) else return
+  expect crossings.are_true(panel.threads(:back))
 }
 
 test "the cloth has room for a bowed thread" {

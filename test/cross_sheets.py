@@ -1,9 +1,11 @@
 #!/usr/bin/env python3
-"""Finds where threads cross in the built program's pictures, and checks which one is on top."""
+"""Finds where threads cross in the built program's pictures, and checks that they do on cloth, and
+which one is on top."""
 import collections
 import itertools
 import random
 import sys
+from fractions import Fraction
 
 sys.dont_write_bytecode = True
 from solve_sheets import (CROSSES, FLAG, LARGEST_GRID, LARGEST_LATTICE, TWO_ROWS, drawing_on,
@@ -32,6 +34,15 @@ CURVED_CASES = [
     ("o---o-o---o-o---o-----o\n", 1, "11 stitches, 2", "A1 C1 F1 G1 D1 C1 D1 F1 I1 G1 I1 L1", set()),
 ]
 
+# Charts and seeds whose clearest curves miss a crossing, or make one that isn't on the cloth.
+MISLEADING = [
+    ("  o       o     o---o---o\n  |\n  o-----o-o\n", 31),
+    ("o       o-----o---o---o\n|\no-----o-o\n", 1),
+    ("                  o---o-o\n\no-o---o   o-o-o-o\n", 3),
+    ("    o         o o-----o---o\n     \\         \\\no-----o-o-----o o\n", 2),
+    ("                        o-o\n\no---o-----o   o-o-----o-o-o\n\no---o---o-o\n", 104),
+]
+
 Thread = collections.namedtuple("Thread", "stitch number line")
 
 
@@ -48,7 +59,9 @@ def threads_on(page, side):
         assert edge.get("d") == color.get("d") and edge.get("stroke") == "#fffdf7"
         assert float(edge.get("stroke-width")) > float(color.get("stroke-width")), "no pale edges"
     lines = [points_along(group[0].get("d")) for group in groups]
-    return [Thread(stitch, numbers[stitch], line) for stitch, line in zip(numbers, lines)]
+    threads = [Thread(stitch, numbers[stitch], line) for stitch, line in zip(numbers, lines)]
+    assert_true_to_cloth(threads)
+    return threads
 
 
 def is_left_of(point, start, end):
@@ -72,6 +85,30 @@ def crossings_on(page):
         for side in ["front", "back"]
         for under, top in itertools.combinations(threads_on(page, side), 2) if cross(top, under)
     ]
+
+
+def on_cloth(one, other):
+    """Says whether the straight stitches "cross", "touch" or are "apart", by solving for the share of
+    the way along each at which their lines meet."""
+    (a, b), (c, d) = ([complex(ord(hole[0]), int(hole[1:])) for hole in thread.stitch[1]]
+                      for thread in [one, other])
+    slant, along_one, along_other = (int((u.conjugate() * v).imag)
+                                     for u, v in [(b - a, d - c), (c - a, d - c), (c - a, b - a)])
+    if slant == 0:
+        low, high = sorted(((end - a) * (b - a).conjugate()).real for end in [c, d])
+        length = ((b - a) * (b - a).conjugate()).real
+        return "touch" if along_other == 0 and low <= length and high >= 0 else "apart"
+    shares = [Fraction(along_one, slant), Fraction(along_other, slant)]
+    if all(0 < share < 1 for share in shares):
+        return "cross"
+    return "touch" if all(0 <= share <= 1 for share in shares) else "apart"
+
+
+def assert_true_to_cloth(threads):
+    for one, other in itertools.combinations(threads, 2):
+        meeting = on_cloth(one, other)
+        assert meeting != "cross" or cross(one, other), "a crossing on the cloth isn't drawn"
+        assert meeting != "apart" or not cross(one, other), "a drawn crossing isn't on the cloth"
 
 
 def check_case(chart, seed, options, counts, level, nudges, expected):
@@ -131,6 +168,7 @@ def main():
 
     cases = [(random_chart(random.Random(seed))[0], seed) for seed in range(60)]
     cases += [(chart, seed) for chart in [FLAG, CROSSES, TWO_ROWS] for seed in range(10)]
+    cases += MISLEADING + [case[:2] for case in CURVED_CASES]
     cases += [(LARGEST_LATTICE, 1), (LARGEST_GRID, 1)]
     kinds = collections.Counter(kind for case in cases for kind in check_chart(*case))
     print(kinds)
