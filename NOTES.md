@@ -1,7 +1,9 @@
 # Notes
 
 ## Open questions
-None.
+- Is a search enough to say that a back "can't be drawn both truly and clearly"? It moves simple arcs
+  for a fixed number of rounds, so it could drop a back that some other drawing would save. No chart
+  is known for which it does.
 
 ## Rules that must always hold
 1. The front of the puzzle is my design, with no stitch added, moved or left out.
@@ -20,7 +22,8 @@ None.
 12. With the nudges I can finish within the easy limit, and none tells me what I could already have
     settled.
 13. The printed seed, without `--level`, gives me the same three files.
-14. If I sew by the key, every crossing on my cloth looks as the key shows it.
+14. If I sew by the key, it shows every crossing on my cloth, with the right thread on top. Stitches
+    that cross on cloth cross on both sheets, and those that don't touch there don't.
 15. A run that's refused, or has no room to save, costs me no file.
 16. Replacing a file keeps its permissions, and it's never more open while it's being saved.
 17. A puzzle is never left with another puzzle's key or nudges.
@@ -35,6 +38,10 @@ None.
 - A back stitch can have any length and slope, and may lie right behind a front stitch. It only uses
   holes that the front does.
 - A back stitch that would run over a hole that's in use is drawn curving around it.
+- If those curves are clear but untrue, the threads at fault are moved, and the grid is spread out as
+  far as that needs, which may change the paper. Each thread then passes every hole on the same side
+  as on cloth, unless no spreading makes room for that. A back whose first curves are too crowded
+  isn't mended.
 - On the puzzle, an unnumbered thread lies as if it had the lowest number that its side doesn't
   print. Of two unnumbered threads, the one whose holes come later in reading order, as seen from the
   front, is on top.

@@ -37,10 +37,15 @@ chart that you name, and for one that standard input is redirected from, as in
 
 ## Crossings
 
-On cloth, a new stitch lies over any that it crosses. So on the key, where two threads cross, the
-later one is drawn on top, with its pale edges. That goes for curved threads too, and for the back,
-which is seen from its own side. Threads that only meet at a hole may lie either way. The dark holes,
-the numbers and the arrows are above every thread.
+On cloth, every stitch runs straight, but a back stitch may be drawn curved, to keep it off a hole.
+Two stitches that cross on cloth cross on both sheets, and two that don't touch there don't. Two that
+only touch may be drawn crossing or not: those that share a hole, lie along each other, or where one
+runs over the other's hole. A back that can't be drawn both truly and clearly counts as too crowded.
+
+A new stitch lies over any that it crosses. So on the key, where two threads cross, the later one is
+drawn on top, with its pale edges. That goes for curved threads too, and for the back, which is seen
+from its own side. Threads that only meet at a hole may lie either way. The dark holes, the numbers
+and the arrows are above every thread.
 
 The puzzle does the same wherever its printed numbers already say which thread is later: if both are
 numbered, or if one's number is below or above all that the other could have. Its other crossings may
@@ -163,30 +168,29 @@ if one of its seeds has the level, and that the folder isn't made or opened unti
 The proofs cover what the program decides to show. That the SVG and the text really show it, at the
 size that was worked out, is only tested.
 
-Nothing proves or tests that the same threads cross on the key as on your cloth. A back stitch that's
-drawn curved can miss threads that it really crosses, or cross one that it really lies along.
-REVIEWS.md has examples.
-
 **Checked on every run,** before anything is saved. It's proved that no sheets are made unless these
-checks pass, and that the first two test just what's said here. The third's measuring is only tested.
+checks pass, and that the first two test just what's said here. The measuring in the others is only
+tested.
 - The key is one unbroken thread that sews every stitch once, and changes sides after each.
 - The front is the design, and neither side has the same stitch twice.
 - Both sides can be read. Threads keep off the other holes in use, and numbers keep off those holes,
   other threads and each other. An arrow keeps off the holes and other numbers, but may reach a
   thread that crosses its own. No thread touches another for more than about a third of its length,
   and a curved one that meets another soon leaves it, unless they share a hole.
+- Threads that cross on cloth cross in the drawing, and those that don't touch there don't.
 
 **Only tested:**
 - That every good chart is accepted, with a grid that reaches its farthest holes, and that a mistake
   is reported in the right place. Also that one of over 20000 bytes is refused, and nothing saved.
-- That a puzzle is found which can be drawn clearly, and how soon.
+- That a puzzle is found which can be drawn truly and clearly, and how soon. Also that a back whose
+  first drawing is untrue is kept and put right.
 - The SVG: that it shows those threads, holes and numbers, that the front's stitches are straight,
   which way the arrows point, the key's list, and that nothing else on the puzzle gives the order
   away. test/solve_sheets.py measures the sheets of fixed and random charts, and solves the smaller
   ones from their pictures alone.
 - That the threads are painted from the lowest up, below the holes and numbers, and where the
-  puzzle's unnumbered ones lie. test/cross_sheets.py finds the crossings in both pictures, and
-  predicts the puzzle's from its printed numbers alone.
+  puzzle's unnumbered ones lie. test/cross_sheets.py finds the crossings in both pictures, compares
+  them with those of straight threads, and predicts the puzzle's from its printed numbers alone.
 - The page: that it has the chosen paper's size and is turned whichever way draws it larger, that
   the drawing is centred inside its margins, and that the second line names that paper. The same
   script measures this on every size of grid.

@@ -99,6 +99,12 @@ pub fn Curve.crosses(self, other: Curve) -> Bool {
   false
 }
 
+// Whether the point is between the curve and the straight line that joins its ends.
+pub fn Curve.swings_past(self, point: Point) -> Bool {
+  (curved, straight) = (@place_of(point), Curve { ..self, bow: 0.0 }.place_of(point))
+  0.0 < curved.x < 1.0 and curved.y * straight.y < 0.0
+}
+
 // The top left and bottom right corners of a box that holds the curve, with a margin.
 fn Curve.bounds(self, margin: F64) -> (Point, Point) {
   room = margin + @bow.abs()
@@ -136,4 +142,10 @@ test "a bowed thread passes its middle at the distance of its bow" {
   curve = Curve { start: Point { x: 0.0, y: 0.0 }, end: Point { x: 2.0, y: 0.0 }, bow: 0.25 }
   expect curve.at(0.5) == Point { x: 1.0, y: -0.25 }
   expect (curve.distance(Point { x: 1.0, y: 0.0 }) - 0.25).abs() < 0.001
+}
+
+test "a bowed thread swings past a point that it encloses, and not one that's on its line" {
+  curve = Curve { start: Point { x: 0.0, y: 0.0 }, end: Point { x: 2.0, y: 0.0 }, bow: 0.25 }
+  expect curve.swings_past(Point { x: 1.0, y: -0.2 })
+  expect not curve.swings_past(Point { x: each(1.0, 3.0), y: each(-0.3, 0.0, 0.2) })
 }

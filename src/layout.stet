@@ -158,7 +158,7 @@ const label_shares = List
 
 // The spot nearest the thread's middle that's well clear of holes, other threads and their labels,
 // or else the clearest that there is.
-fn clear_share(thread: Thread, all: [Thread], holes: [Point], label_radius: F64) -> F64 {
+pub fn clear_share(thread: Thread, all: [Thread], holes: [Point], label_radius: F64) -> F64 {
   others = all.filter(other => other.stitch != thread.stitch)
   label_shares.max_by(share => {
     spot = thread.curve.at(share)

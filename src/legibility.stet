@@ -28,12 +28,12 @@ pub fn is_legible(laid: [Thread], holes: [Point], label_radius: F64) -> Bool {
   })
 }
 
-fn keeps_off_hole(thread: Thread, hole: Point, label_radius: F64) -> Bool {
+pub fn keeps_off_hole(thread: Thread, hole: Point, label_radius: F64) -> Bool {
   (thread.curve.ends_at(hole) or thread.curve.distance(hole) >= thread_to_hole * label_radius)
     and thread.label().distance(hole) >= label_to_hole * label_radius
 }
 
-fn keeps_off_thread(thread: Thread, other: Thread, label_radius: F64) -> Bool {
+pub fn keeps_off_thread(thread: Thread, other: Thread, label_radius: F64) -> Bool {
   other.curve.distance(thread.label()) >= label_to_thread * label_radius
     and other.label().distance(thread.label()) >= label_to_label * label_radius
     and is_easy_to_follow(thread.curve, other.curve, label_radius)

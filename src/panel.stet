@@ -5,6 +5,7 @@ import ./crossings
 import ./geometry { Curve, Point }
 import ./layout { Thread, seen_at }
 import ./legibility
+import ./mending
 
 // Lengths are in the picture's pixels.
 const min_hem = 56
@@ -29,7 +30,8 @@ pub type Panel {
   claim can_be_read(@back, @stitches, :back, @corner, @hole_gap)
   claim crossings.are_true(@front) and crossings.are_true(@back)
 
-// Returns none if the stitches are too crowded to read, even at the widest gap.
+// Returns none if the stitches are too crowded to draw both truly and clearly, even at the widest
+// gap.
 pub fn Panel.new(corner: Hole, stitches: [Stitch], widest_gap: Int = max_hole_gap) -> Panel? {
   claim if result is some(panel) {
     panel.corner == corner and is_permutation(panel.stitches, stitches)
@@ -51,23 +53,70 @@ fn in_reading_order(stitches: [Stitch]) -> List<Stitch> {
 }
 
 // A small grid is spread out to fill the page, and a crowded one until it can be read.
+fn hole_gaps(corner: Hole, widest_gap: Int) -> List<Int> {
+  require widest_gap >= min_hole_gap
+
+  filling_gap = usual_grid_size / Int(max(corner.row, corner.column))
+  var gap = filling_gap.clamp(min_hole_gap, widest_gap), gaps = List<Int>()
+  loop {
+    gaps.push(gap)
+    if gap == widest_gap { return gaps }
+    gap = min(gap * 9 / 8, widest_gap)
+  }
+}
+
+// Only a drawing that's legible and yet untrue is mended. To mend a crowded one too would change
+// which back a seed gives.
 fn spread_out(corner: Hole, stitches: [Stitch], widest_gap: Int) -> Panel? {
   require widest_gap >= min_hole_gap
   claim if result is some(panel) { panel.corner == corner and panel.stitches == stitches }
 
-  filling_gap = usual_grid_size / Int(max(corner.row, corner.column))
-  var hole_gap = filling_gap.clamp(min_hole_gap, widest_gap)
-  loop {
+  gaps = hole_gaps(corner, widest_gap)
+  for hole_gap in gaps {
     front = layout.threads(stitches, :front, corner, in_gaps(label_radius, hole_gap))
     back = layout.threads(stitches, :back, corner, in_gaps(label_radius, hole_gap))
     if can_be_read(front, stitches, :front, corner, hole_gap)
         and can_be_read(back, stitches, :back, corner, hole_gap) {
-      return Panel { corner, stitches, hem: hem_for(front + back, hole_gap), front, back, hole_gap }
+      return true_panel(corner, stitches, front, back, hole_gap)
+        else mended(corner, stitches, gaps, :between_holes)
+        else mended(corner, stitches, gaps, :around_holes)
     }
-
-    if hole_gap == widest_gap { return none }
-    hole_gap = min(hole_gap * 9 / 8, widest_gap)
   }
+
+  none
+}
+
+// A chart's stitches are all drawn straight, so only the back can need mending.
+fn mended(corner: Hole, stitches: [Stitch], gaps: [Int], freedom: mending.Freedom) -> Panel? {
+  claim if result is some(panel) { panel.corner == corner and panel.stitches == stitches }
+
+  for hole_gap in gaps {
+    front = layout.threads(stitches, :front, corner, in_gaps(label_radius, hole_gap))
+    if not can_be_read(front, stitches, :front, corner, hole_gap) { continue }
+    back = mending.threads(stitches, :back, corner, in_gaps(label_radius, hole_gap), freedom)
+    if not can_be_read(back, stitches, :back, corner, hole_gap) { continue }
+    return true_panel(corner, stitches, front, back, hole_gap) else continue
+  }
+
+  none
+}
+
+// Returns none if the threads don't cross as they do on the cloth.
+fn true_panel(
+  corner: Hole,
+  stitches: [Stitch],
+  front: [Thread],
+  back: [Thread],
+  hole_gap: Int,
+) -> Panel? {
+  proved require layout.shows_side(front, stitches, :front, corner)
+  proved require layout.shows_side(back, stitches, :back, corner)
+  proved require can_be_read(front, stitches, :front, corner, hole_gap)
+  proved require can_be_read(back, stitches, :back, corner, hole_gap)
+  claim if result is some(panel) { panel.corner == corner and panel.stitches == stitches }
+
+  if not (crossings.are_true(front) and crossings.are_true(back)) { return none }
+  Panel { corner, stitches, hem: hem_for(front + back, hole_gap), front, back, hole_gap }
 }
 
 fn can_be_read(

@@ -65,8 +65,39 @@ fn tangled_back(seed: Int) -> List<Stitch> {
 }
 
 test "however a back is tangled, it's drawn with the cloth's crossings" (seed: Int) {
+  set_time_limit(5m)
   panel = Panel(samples.hole(2, 9), tangled_back(seed)) else return
   expect crossings.are_true(panel.threads(:back))
+}
+
+test "a legible back is kept, and only moved if it's untrue, while a crowded one is dropped" {
+  set_time_limit(120s)
+  (corner, stitches) = (samples.hole(2, 9), tangled_back(each(0..100)))
+  usual = layout.threads(stitches, :back, corner, in_gaps(label_radius, min_hole_gap))
+  if not can_be_read(usual, stitches, :back, corner, min_hole_gap) {
+    expect Panel(corner, stitches, widest_gap: min_hole_gap) is none
+    return
+  }
+
+  expect (panel_of(corner, stitches).back == usual) == crossings.are_true(usual)
+}
+
+test "a thread swings around a hole only if there's no room for it between them" {
+  set_time_limit(120s)
+  (corner, stitches) = (samples.hole(2, 9), tangled_back(56))
+  holes = layout.holes_in_use(stitches, :back, corner)
+  widest_gap = each(min_hole_gap, max_hole_gap)
+  panel = Panel(corner, stitches, widest_gap) else panic("too crowded")
+  swings = panel.back.any(thread => holes.any(hole => thread.curve.swings_past(hole)))
+  expect swings == (widest_gap == min_hole_gap)
+}
+
+test "a back that has no room to be true is too crowded" {
+  set_time_limit(120s)
+  (corner, stitches) = (samples.hole(2, 9), tangled_back(23))
+  usual = layout.threads(stitches, :back, corner, in_gaps(label_radius, min_hole_gap))
+  expect can_be_read(usual, stitches, :back, corner, min_hole_gap)
+  expect Panel(corner, stitches, widest_gap: min_hole_gap) is none
 }
 
 test "the cloth has room for a bowed thread" {
