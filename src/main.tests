@@ -1,5 +1,4 @@
 // These tests run the real main on a simulated machine.
-import arrays
 import file_details
 import system
 import server/scenarios { CommandResult, check_concurrent, read_file, run_command }
@@ -157,7 +156,7 @@ table Mode      | bits: Int {
 
 fn Occupant.blocks_saving(self) -> Bool { self is :file(:read_only) | :empty_folder | :full_folder }
 
-fn fill_folder(occupants: [Occupant; 3]) {
+fn fill_folder(occupants: [Occupant]) {
   scenarios.write_file("sheets/other.txt", "other")
   set_mode("other.txt", 0o400)
   for at, name in names {
@@ -240,12 +239,7 @@ test "private files stay private when the title is changed" with scenarios {
 test "a replaced file keeps its permissions, and any other gets the usual ones" (
   occupants: [Occupant; 3],
 ) with scenarios {
-  replaceable = arrays.map(occupants, occupant => if occupant.blocks_saving() {
-    Occupant.nothing
-  } else {
-    occupant
-  })
-
+  replaceable = occupants.map(one => if one.blocks_saving() { Occupant.nothing } else { one })
   umask = each(0o022, 0o077)
   with_tool(() => {
     fill_folder(replaceable)
