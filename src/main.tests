@@ -253,6 +253,7 @@ test "a replaced file keeps its permissions, and any other gets the usual ones" 
 }
 
 test "wherever a run is cut short, nothing that it has written is more open" with scenarios {
+  set_time_limit(120s)
   with_tool(() => {
     fill_folder([:file(:private); 3])
     _ = simulate(() => save_small_files())
