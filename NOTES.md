@@ -1,32 +1,24 @@
 # Notes
 
-## Open questions
-- Is a search enough to say that a back "can't be drawn both truly and clearly"? It moves simple arcs
-  for a fixed number of rounds, so it could drop a back that some other drawing would save. No chart
-  is known for which it does.
-
 ## Rules that must always hold
 1. The front of the puzzle is my design, with no stitch added, moved or left out.
 2. The key is one unbroken thread. It sews every stitch once, and changes sides after each.
-3. Only one route fits the numbers on the puzzle, and it's the key's.
-4. I'm given no number that I don't need: without any one of them, a second route would fit.
-5. The back is drawn as I'd see it with the cloth turned over.
-6. I can tell every stitch from the others, and see which stitch a number belongs to.
-7. Nothing on the puzzle but its numbers gives the order away.
-8. When I print on the paper that it names, everything is inside the margins, and no stitch's number
-   is under 6 points.
-9. I'm never sent to larger paper than the drawing needs.
-10. No input, however long, is read much past the limit of 20000 bytes.
-11. The level is true: the method settles every stitch as the key has it within that level's limit,
-    if it has one, and within no easier level's.
-12. With the nudges I can finish within the easy limit, and none tells me what I could already have
+3. Only the key's route fits the numbers on the puzzle, and without any one of them a second would.
+4. The back is drawn as I'd see it with the cloth turned over. Stitches that cross on cloth cross on
+   both sheets, those that don't touch there don't, and the key has the right thread on top.
+5. I can tell every stitch from the others, and see which stitch a number belongs to.
+6. Nothing on the puzzle but its numbers gives the order away.
+7. The paper that it names is the smallest on which everything is inside the margins, and no stitch's
+   number is under 6 points.
+8. No input, however long, is read much past the limit of 20000 bytes.
+9. The level is true: the method settles every stitch as the key has it within that level's limit,
+   if it has one, and within no easier level's.
+10. With the nudges I can finish within the easy limit, and none tells me what I could already have
     settled.
-13. The printed seed, without `--level`, gives me the same three files.
-14. If I sew by the key, it shows every crossing on my cloth, with the right thread on top. Stitches
-    that cross on cloth cross on both sheets, and those that don't touch there don't.
-15. A run that's refused, or has no room to save, costs me no file.
-16. Replacing a file keeps its permissions, and it's never more open while it's being saved.
-17. A puzzle is never left with another puzzle's key or nudges.
+11. The printed seed, without `--level`, gives me the same three files.
+12. A run that's refused, or has no room to save, costs me no file.
+13. Replacing a file keeps its permissions, and it's never more open while it's being saved.
+14. A puzzle is never left with another puzzle's key or nudges.
 
 ## Other rules
 - The thread begins and ends on the front, so the back always has one stitch fewer. The loose ends

@@ -135,6 +135,13 @@ The samples take well under a second. A design of 60 stitches usually takes a fe
 tangled one can take 40 or more, and there's no time limit. Outlines make the best puzzles. A solid
 block of stitches may need more than a quarter of them numbered.
 
+## Limits
+
+- A chart reached by a link that is in the output folder, and leads out of it, is refused with
+  "access is denied". Nothing is lost, and another folder works.
+- Redrawing an untrue back is a bounded search, so it might drop a back that some other drawing
+  would save.
+
 ## How sure it is
 
 **Proved,** whenever it makes a puzzle:
