@@ -5,6 +5,7 @@ import server/scenarios { CommandResult, check_concurrent, read_file, run_comman
 import ./samples
 
 const dashes = "o-o o-o o-o\n"
+const sixty_dashes = ("o-o ".repeat(11) + "o-o\n\n").repeat(5)
 
 fn with_tool(scene: fn()) {
   scenarios.run(main, autostart: false, files: [("dashes.txt", dashes)], scene)
@@ -30,6 +31,10 @@ fn saved_files() -> (Text?, Text?, Text?) {
   (read_file("sheets/puzzle.svg"), read_file("sheets/key.svg"), read_file("sheets/nudges.txt"))
 }
 
+fn has_folder() -> Bool {
+  scenarios.main_host().run_function(() => io.exists("sheets"))
+}
+
 const on_a4 = "Print both on A4 paper."
 
 fn summary(counts: Str, advice: Str, grade: Str) -> Text {
@@ -47,6 +52,43 @@ test "it saves a puzzle and its key" with scenarios {
     expect read_file("sheets/puzzle.svg") == sheets.puzzle_svg
     expect read_file("sheets/key.svg") == sheets.key_svg
     expect read_file("sheets/nudges.txt") == ""
+  })
+}
+
+test "a chart with a byte-order mark and CR LF is saved in a new subfolder" with scenarios {
+  with_tool(() => {
+    scenarios.write_file("chart.txt", "\u{feff}.-. o\r\n|x| |\r\n.-o-o\r\n")
+    expect run_command("chart.txt guild/june --title '<Pins & needles>' --seed -3")
+      == CommandResult {
+        stdout: summary("15 stitches, 4 numbered", on_a4, "Level: medium. Seed: -3. Nudges: 1."),
+      }
+
+    expect read_file("guild/june/key.svg") is some(key)
+      and key.contains("<title>&lt;Pins &amp; needles&gt;: the key</title>")
+  })
+}
+
+test "a bad or missing chart, or a wrong option, makes no folder" with scenarios {
+  (arguments, input, exit_code, complaint) = each(
+    (
+      "- sheets",
+      sixty_dashes + "o-o\n",
+      1,
+      "one-thread: a design needs 2 to 60 stitches, and this has 61",
+    ),
+    (
+      "- sheets",
+      "o\n|X\no-o o\n",
+      1,
+      "one-thread: line 2, character 2: this stroke doesn't run straight from one hole to another",
+    ),
+    ("lost.txt sheets", "", 2, "lost.txt"),
+    ("- sheets --level Easy", "o-o-o\n", 2, "--level"),
+  )
+  with_tool(() => {
+    ended = run_command(arguments, input)
+    expect ended.exit_code == exit_code and ended.stdout == "" and ended.stderr.contains(complaint)
+    expect not has_folder()
   })
 }
 
@@ -140,6 +182,19 @@ test "a folder in the puzzle's place is named, and a chart kept as the nudges st
     expect run_command("sheets/nudges.txt again") == CommandResult {
       stdout: summary("3 stitches, 1 numbered", on_a4, "Level: easy. Seed: 1. Nudges: 0."),
     }
+  })
+}
+
+test "a folder in the nudges' place is named, and no file is added" with scenarios {
+  with_tool(() => {
+    scenarios.write_file("sheets/nudges.txt/keep.txt", "A folder is in the nudges' place.\n")
+    before = folder_contents()
+    expect run_command("- sheets", input: "o-o-o\n") == CommandResult {
+      exit_code: 3,
+      stderr: "one-thread: \"sheets/nudges.txt\": it's a folder\n",
+    }
+
+    expect folder_contents() == before
   })
 }
 
@@ -395,6 +450,33 @@ test "a tall frame goes on A4, upright" with scenarios {
   })
 }
 
+test "a back that's spread out to show a crossing goes on A3" with scenarios {
+  text = "o-o-o o-o-o\n\n              o-o---o   o-o-o\n"
+  with_tool(() => {
+    expect run_command("- sheets --seed 30", input: text) == CommandResult {
+      stdout: summary(
+        "15 stitches, 1 numbered",
+        "Print both on A3 paper.",
+        "Level: easy. Seed: 30. Nudges: 0.",
+      ),
+    }
+  })
+}
+
+test "the most stitches that a design may have go on A2, as dashes" with scenarios {
+  grade = "Level: easy. Seed: 1. Nudges: 0."
+  with_tool(() => {
+    expect_sheets(
+      sixty_dashes,
+      "119 stitches, 1 numbered",
+      "Print both on A2 paper.",
+      grade,
+      594,
+      420,
+    )
+  })
+}
+
 test "a frame of 14 by 14 holes, with numbers from 100 up, goes on A2" with scenarios {
   frame = samples.frame(14, 14, length: 1)
   grade = "Level: fiendish. Seed: 1. Nudges: 44."
@@ -495,9 +577,7 @@ test "if no seed has the level, the nearest is named, and no folder is made" wit
       stderr: "one-thread: no hard puzzle with seeds 40 to 139: the nearest is medium, with seed 42\n",
     }
 
-    scenarios.main_host().edit_disk(disk => {
-      with Fs, Disk, FileInfo, FileControl = edit disk { expect not io.exists("sheets") }
-    })
+    expect not has_folder()
   })
 }
 
