@@ -6,10 +6,10 @@ import system { Disk, Stdin }
 import ./chart
 import ./cloth { Design }
 import ./level { Level }
-import ./panel
 import ./paper { Paper }
 import ./seeds
 import ./sheet
+import ./spreading
 
 // Makes a one-thread puzzle from a chart of front stitches.
 data Options {
@@ -162,7 +162,7 @@ fn paper_advice(readable_on: Paper?) -> Text {
   }
 }
 
-fn main() -> u8 { run(panel.max_hole_gap) }
+fn main() -> u8 { run(spreading.max_hole_gap) }
 
 fn run(widest_gap: Int) -> u8 {
   options = cli.read<Options>("one-thread") catch e { return cli.report(e) }

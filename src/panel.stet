@@ -1,158 +1,24 @@
-// Draws either side of the cloth, as SVG.
+// Draws a panel, which is one side of the cloth under its caption, as SVG.
 import markup
-import ./cloth { Hole, Side, Stitch, column_letter }
-import ./crossings
+import ./cloth { Hole, Side, column_letter, Stitch }
 import ./geometry { Curve, Point }
 import ./layout { Thread, seen_at }
-import ./legibility
-import ./mending
+import ./spreading { Grid, Sides, label_radius }
 
 // Lengths are in the picture's pixels.
-const min_hem = 56
 const caption_height = 36
-const label_radius = 12
-const min_hole_gap = 88
-pub const max_hole_gap = 320
-const usual_grid_size = 528
 
-// The two sides, laid out to one scale.
-pub type Panel {
-  pub readonly corner: Hole,
-  pub readonly stitches: List<Stitch>,
-  front: List<Thread>,
-  back: List<Thread>,
-  hole_gap: Int,
-  hem: Int,  // From the outer holes to the cloth's edge.
-}
-  claim layout.shows_side(@front, @stitches, :front, @corner)
-  claim layout.shows_side(@back, @stitches, :back, @corner)
-  claim can_be_read(@front, @stitches, :front, @corner, @hole_gap)
-  claim can_be_read(@back, @stitches, :back, @corner, @hole_gap)
-  claim crossings.are_true(@front) and crossings.are_true(@back)
-
-// Returns none if the stitches are too crowded to draw both truly and clearly, even at the widest
-// gap.
-pub fn Panel.new(corner: Hole, stitches: [Stitch], widest_gap: Int = max_hole_gap) -> Panel? {
-  claim if result is some(panel) {
-    panel.corner == corner and is_permutation(panel.stitches, stitches)
-  }
-
-  spread_out(corner, in_reading_order(stitches), widest_gap)
+// Both sides' panels are the same size.
+pub fn width(sides: Sides) -> Int {
+  Int(sides.grid.corner.column) * sides.grid.hole_gap + 2 * sides.hem
 }
 
-// Nothing that's drawn from a panel can tell in what order its stitches were sewn.
-pub proof fn order_is_forgotten(corner: Hole, one: [Stitch], other: [Stitch], widest_gap: Int) {
-  require is_permutation(one, other), widest_gap >= min_hole_gap
-  claim identical(Panel(corner, one, widest_gap), Panel(corner, other, widest_gap))
-
-  prove in_reading_order(one) == in_reading_order(other)
+pub fn height(sides: Sides) -> Int {
+  caption_height + Int(sides.grid.corner.row) * sides.grid.hole_gap + 2 * sides.hem
 }
 
-fn in_reading_order(stitches: [Stitch]) -> List<Stitch> {
-  stitches.sorted_by(stitch => (stitch.first, stitch.last, stitch.side is :back))
-}
-
-// A small grid is spread out to fill the page, and a crowded one until it can be read.
-fn hole_gaps(corner: Hole, widest_gap: Int) -> List<Int> {
-  require widest_gap >= min_hole_gap
-
-  filling_gap = usual_grid_size / Int(max(corner.row, corner.column))
-  var gap = filling_gap.clamp(min_hole_gap, widest_gap), gaps = List<Int>()
-  loop {
-    gaps.push(gap)
-    if gap == widest_gap { return gaps }
-    gap = min(gap * 9 / 8, widest_gap)
-  }
-}
-
-// Only a drawing that's legible and yet untrue is mended. To mend a crowded one too would change
-// which back a seed gives.
-fn spread_out(corner: Hole, stitches: [Stitch], widest_gap: Int) -> Panel? {
-  require widest_gap >= min_hole_gap
-  claim if result is some(panel) { panel.corner == corner and panel.stitches == stitches }
-
-  gaps = hole_gaps(corner, widest_gap)
-  for hole_gap in gaps {
-    front = layout.threads(stitches, :front, corner, in_gaps(label_radius, hole_gap))
-    back = layout.threads(stitches, :back, corner, in_gaps(label_radius, hole_gap))
-    if can_be_read(front, stitches, :front, corner, hole_gap)
-        and can_be_read(back, stitches, :back, corner, hole_gap) {
-      return true_panel(corner, stitches, front, back, hole_gap)
-        else mended(corner, stitches, gaps, :between_holes)
-        else mended(corner, stitches, gaps, :around_holes)
-    }
-  }
-
-  none
-}
-
-// A chart's stitches are all drawn straight, so only the back can need mending.
-fn mended(corner: Hole, stitches: [Stitch], gaps: [Int], freedom: mending.Freedom) -> Panel? {
-  claim if result is some(panel) { panel.corner == corner and panel.stitches == stitches }
-
-  for hole_gap in gaps {
-    front = layout.threads(stitches, :front, corner, in_gaps(label_radius, hole_gap))
-    if not can_be_read(front, stitches, :front, corner, hole_gap) { continue }
-    back = mending.threads(stitches, :back, corner, in_gaps(label_radius, hole_gap), freedom)
-    if not can_be_read(back, stitches, :back, corner, hole_gap) { continue }
-    return true_panel(corner, stitches, front, back, hole_gap) else continue
-  }
-
-  none
-}
-
-// Returns none if the threads don't cross as they do on the cloth.
-fn true_panel(
-  corner: Hole,
-  stitches: [Stitch],
-  front: [Thread],
-  back: [Thread],
-  hole_gap: Int,
-) -> Panel? {
-  proved require layout.shows_side(front, stitches, :front, corner)
-  proved require layout.shows_side(back, stitches, :back, corner)
-  proved require can_be_read(front, stitches, :front, corner, hole_gap)
-  proved require can_be_read(back, stitches, :back, corner, hole_gap)
-  claim if result is some(panel) { panel.corner == corner and panel.stitches == stitches }
-
-  if not (crossings.are_true(front) and crossings.are_true(back)) { return none }
-  Panel { corner, stitches, hem: hem_for(front + back, hole_gap), front, back, hole_gap }
-}
-
-fn can_be_read(
-  laid: [Thread],
-  stitches: [Stitch],
-  side: Side,
-  corner: Hole,
-  hole_gap: Int,
-) -> Bool {
-  holes = layout.holes_in_use(stitches, side, corner)
-  legibility.is_legible(laid, holes, in_gaps(label_radius, hole_gap))
-}
-
-fn in_gaps(pixels: Int, hole_gap: Int) -> F64 { F64(pixels) / F64(hole_gap) }
-
-// A bowed thread may swing out past the outer holes.
-fn hem_for(threads: [Thread], hole_gap: Int) -> Int {
-  var swing = 0.0
-  for thread in threads { swing = max(swing, thread.curve.bow.abs() * F64(hole_gap)) }
-  min_hem + (swing.ceil().to_int() else panic("bows are small"))
-}
-
-pub fn Panel.width(self) -> Int { Int(@corner.column) * @hole_gap + 2 * @hem }
-pub fn Panel.height(self) -> Int { caption_height + Int(@corner.row) * @hole_gap + 2 * @hem }
-
-fn Panel.pixels(self, gaps: F64) -> Text { (gaps * F64(@hole_gap)).to_fixed(1) }
-fn Panel.pair(self, point: Point) -> Text { "{@pixels(point.x)} {@pixels(point.y)}" }
-
-fn Panel.threads(self, side: Side) -> [Thread] {
-  claim layout.shows_side(result, @stitches, side, @corner)
-
-  match side {
-    :front => @front
-    :back => @back
-  }
-}
+fn pixels(grid: Grid, gaps: F64) -> Text { (gaps * F64(grid.hole_gap)).to_fixed(1) }
+fn pair(grid: Grid, point: Point) -> Text { "{pixels(grid, point.x)} {pixels(grid, point.y)}" }
 
 pub table thread_color(side: Side) -> Str {
   :front => "#b5283c"
@@ -172,15 +38,20 @@ table cloth_color(side: Side) -> Str {
 // A number to print on a stitch. In the key, it also points to the hole where the stitch ends.
 pub data Label { number: Int, toward: Hole? = none }
 
-// The font size and baseline of its number. Three digits are set smaller, to stay inside the ring.
-pub fn Label.size_and_baseline(self) -> (Int, Int) {
-  if @number < 100 { (14, 5) } else { (11, 4) }
+// Three digits are set smaller, to stay inside the ring.
+pub fn Label.font_size(self) -> Int {
+  if @number < 100 { 14 } else { 11 }
+}
+
+// How far below the ring's center the digits stand, so that they're in its middle.
+fn Label.baseline(self) -> Int {
+  if @number < 100 { 5 } else { 4 }
 }
 
 // One side's threads, from the lowest to the top. A later stitch lies over an earlier one, but only
 // the labels can say which that is, so a crossing tells no more than the sheet's numbers do.
-pub fn Panel.stack(self, side: Side, labels: Map<Stitch, Label>) -> List<Thread> {
-  claim layout.shows_side(result, @stitches, side, @corner)
+pub fn stack(sides: Sides, side: Side, labels: Map<Stitch, Label>) -> List<Thread> {
+  claim layout.shows_side(result, sides.grid.stitches, side, sides.grid.corner)
   claim every upper in 0..result.size {
     every lower in 0..upper {
       if labels.get(result[lower].stitch) is some(under)
@@ -191,7 +62,7 @@ pub fn Panel.stack(self, side: Side, labels: Map<Stitch, Label>) -> List<Thread>
   }
 
   stand_in = lowest_unprinted(side, labels)
-  @threads(side).sorted_by(thread => labels.get(thread.stitch)?.number else stand_in)
+  sides.threads(side).sorted_by(thread => labels.get(thread.stitch)?.number else stand_in)
 }
 
 // An unnumbered thread lies as if it had this number, and so over any that's plainly earlier.
@@ -202,42 +73,44 @@ fn lowest_unprinted(side: Side, labels: Map<Stitch, Label>) -> Int {
 }
 
 // The panel's top left corner is at the origin.
-pub fn Panel.draw(self, side: Side, labels: Map<Stitch, Label>) -> Html {
-  claim Panel.stack(self, side, labels) returned _
+pub fn draw(sides: Sides, side: Side, labels: Map<Stitch, Label>) -> Html {
+  claim stack(sides, side, labels) returned _
 
-  threads = @threads(side)
-  strands = @stack(side, labels).map(thread => @strand(thread.curve, thread_color(side)))
+  (grid, threads) = (sides.grid, sides.threads(side))
+  strands = stack(sides, side, labels).map(thread => strand(grid, thread.curve, thread_color(side)))
   badges =
-    threads.filter_map(thread => labels.get(thread.stitch).map(label => @badge(thread, label)))
+    threads.filter_map(thread => labels.get(thread.stitch).map(label => badge(grid, thread, label)))
   """
     <text y="22" font-size="22" font-style="italic" fill="{thread_color(side)}">{caption(side)}</text>
-    <rect y="{caption_height}" width="{@width()}" height="{@height() - caption_height}"
+    <rect y="{caption_height}" width="{width(sides)}" height="{height(sides) - caption_height}"
       rx="10" fill="{cloth_color(side)}" stroke="#cdbf9f" stroke-width="1.5"/>
-    <g class="{side.name}" transform="translate({@hem} {caption_height + @hem})"
+    <g class="{side.name}" transform="translate({sides.hem} {caption_height + sides.hem})"
       font-family="Helvetica, Arial, sans-serif" text-anchor="middle">
-    {@coordinates(side)}{@grid()}{strands}{@holes(side)}{badges}</g>
+    {coordinates(grid, side, sides.hem)}{faint_holes(grid)}{strands}{dark_holes(grid, side)}{badges}</g>
     """
 }
 
-fn Panel.coordinates(self, side: Side) -> Html {
+fn coordinates(grid: Grid, side: Side, hem: Int) -> Html {
   var names = List<Html>()
-  for column in 0..=@corner.column {
-    x = @pixels(seen_at(Hole { row: 0, column }, side, @corner).x)
-    names.push("<text class='column' x='{x}' y='{24 - @hem}'>{column_letter(column)}</text>\n")
+  for column in 0..=grid.corner.column {
+    x = pixels(grid, seen_at(Hole { row: 0, column }, side, grid.corner).x)
+    names.push("<text class='column' x='{x}' y='{24 - hem}'>{column_letter(column)}</text>\n")
   }
 
-  for row in 0..=Int(@corner.row) {
-    names.push("<text class='row' x='{18 - @hem}' y='{row * @hole_gap}' dy='5'>{row + 1}</text>\n")
+  for row in 0..=Int(grid.corner.row) {
+    names.push(
+      "<text class='row' x='{18 - hem}' y='{row * grid.hole_gap}' dy='5'>{row + 1}</text>\n"
+    )
   }
 
   "<g fill='#6b5d40' font-size='16'>\n{names}</g>\n"
 }
 
-fn Panel.grid(self) -> Html {
+fn faint_holes(grid: Grid) -> Html {
   var dots = List<Html>()
-  for row in 0..=Int(@corner.row) {
-    for column in 0..=Int(@corner.column) {
-      dots.push("<circle cx='{column * @hole_gap}' cy='{row * @hole_gap}' r='2.5'/>\n")
+  for row in 0..=Int(grid.corner.row) {
+    for column in 0..=Int(grid.corner.column) {
+      dots.push("<circle cx='{column * grid.hole_gap}' cy='{row * grid.hole_gap}' r='2.5'/>\n")
     }
   }
 
@@ -246,18 +119,18 @@ fn Panel.grid(self) -> Html {
 
 // The holes that are in use go over the threads, so that two stitches in a line don't look like
 // one.
-fn Panel.holes(self, side: Side) -> Html {
+fn dark_holes(grid: Grid, side: Side) -> Html {
   var dots = List<Html>()
-  for at in layout.holes_in_use(@stitches, side, @corner) {
-    dots.push("<circle cx='{@pixels(at.x)}' cy='{@pixels(at.y)}' r='6.5'/>\n")
+  for at in grid.holes_in_use(side) {
+    dots.push("<circle cx='{pixels(grid, at.x)}' cy='{pixels(grid, at.y)}' r='6.5'/>\n")
   }
 
   "<g stroke='#fff' stroke-width='2.5'>\n{dots}</g>\n"
 }
 
 // The pale dashes suggest the thread's twist.
-fn Panel.strand(self, curve: Curve, color: Str) -> Html {
-  line = "M {@pair(curve.start)} Q {@pair(curve.control())} {@pair(curve.end)}"
+fn strand(grid: Grid, curve: Curve, color: Str) -> Html {
+  line = "M {pair(grid, curve.start)} Q {pair(grid, curve.control())} {pair(grid, curve.end)}"
   """
     <g class="stitch" fill="none" stroke-linecap="round">
       <path d="{line}" stroke="#fffdf7" stroke-width="9"/>
@@ -267,14 +140,13 @@ fn Panel.strand(self, curve: Curve, color: Str) -> Html {
     """
 }
 
-fn Panel.badge(self, thread: Thread, label: Label) -> Html {
+fn badge(grid: Grid, thread: Thread, label: Label) -> Html {
   color = thread_color(thread.stitch.side)
-  (size, baseline) = label.size_and_baseline()
   arrow: Html = if label.toward is some(hole) { arrowhead(thread, hole, color) } else { "" }
   """
-    <g class="number" transform="translate({@pixels(thread.label().x)} {@pixels(thread.label().y)})">
+    <g class="number" transform="translate({pair(grid, thread.label())})">
       {arrow}<circle r="{label_radius}" fill="#fff" stroke="{color}" stroke-width="2"/>
-      <text y="{baseline}" font-size="{size}" font-weight="bold">{label.number}</text>
+      <text y="{label.baseline()}" font-size="{label.font_size()}" font-weight="bold">{label.number}</text>
     </g>\n
     """
 }

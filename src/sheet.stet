@@ -4,10 +4,11 @@ import random
 import ./cloth { Design, Side, Stitch }
 import ./level { Level }
 import ./nudges
-import ./panel { Label, Panel }
+import ./panel { Label }
 import ./paper { Measures, Paper }
 import ./puzzle { Puzzle }
 import ./route { Hint }
+import ./spreading { Sides }
 
 // Lengths are in the picture's pixels.
 const margin = 48
@@ -43,7 +44,12 @@ pub TooCrowded is Shown {
 }
 
 // Makes a puzzle that can be drawn clearly, and draws it. A crowded back is dropped for another.
-pub fn make(design: Design, seed: Int, title: Str, widest_gap: Int = panel.max_hole_gap) -> Sheets {
+pub fn make(
+  design: Design,
+  seed: Int,
+  title: Str,
+  widest_gap: Int = spreading.max_hole_gap,
+) -> Sheets {
   claim if succeeds { puzzle.is_completion(result.made.stitches, design) }
   claim if succeeds { result.made.corner == design.corner }
   claim if succeeds {
@@ -65,7 +71,7 @@ pub fn make(design: Design, seed: Int, title: Str, widest_gap: Int = panel.max_h
   var next_seed = seed, rng = random.new(seed)
   for _ in 0..max_backs {
     made = puzzle.make(design, next_seed)
-    if Panel(made.corner, made.stitches, widest_gap) is some(sides) {
+    if Sides(made.corner, made.stitches, widest_gap) is some(sides) {
       grade = Level.of(made)
       (question, answer) = (puzzle_sheet(made, grade, sides, title), key_sheet(made, sides, title))
       readable_on = paper.smallest_for([question.measures, answer.measures])
@@ -117,10 +123,10 @@ fn key_labels(made: Puzzle) -> Map<Stitch, Label> {
 }
 
 // Whoever sews by the key never has to pass a thread under one that's already there.
-pub proof fn key_is_stacked_as_sewn(made: Puzzle, sides: Panel, side: Side, early: Int, late: Int) {
+pub proof fn key_is_stacked_as_sewn(made: Puzzle, sides: Sides, side: Side, early: Int, late: Int) {
   require 0 <= early < late < made.key.size
 
-  spec stack = sides.stack(side, key_labels(made))
+  spec stack = panel.stack(sides, side, key_labels(made))
   claim every one, first in stack {
     every other, second in stack {
       if first.stitch == made.stitches[made.key[early].stitch]
@@ -134,14 +140,14 @@ pub proof fn key_is_stacked_as_sewn(made: Puzzle, sides: Panel, side: Side, earl
 // Nor does the puzzle put one numbered thread over another with a higher number.
 pub proof fn hints_are_stacked_as_sewn(
   made: Puzzle,
-  sides: Panel,
+  sides: Sides,
   side: Side,
   early: Hint,
   late: Hint,
 ) {
   require made.hints.has(early), made.hints.has(late), early.step < late.step
 
-  spec stack = sides.stack(side, puzzle_labels(made))
+  spec stack = panel.stack(sides, side, puzzle_labels(made))
   claim every one, first in stack {
     every other, second in stack {
       if first.stitch == made.stitches[early.stitch]
@@ -152,8 +158,9 @@ pub proof fn hints_are_stacked_as_sewn(
   }
 }
 
-fn puzzle_sheet(made: Puzzle, grade: Level, sides: Panel, title: Str) -> Drawing {
-  proved require is_permutation(sides.stitches, made.stitches), sides.corner == made.corner
+fn puzzle_sheet(made: Puzzle, grade: Level, sides: Sides, title: Str) -> Drawing {
+  proved require is_permutation(sides.grid.stitches, made.stitches),
+    sides.grid.corner == made.corner
   claim before draw(labels: shown) { puzzle_labels(made) returned shown }
   claim draw returned result
 
@@ -175,8 +182,9 @@ fn puzzle_sheet(made: Puzzle, grade: Level, sides: Panel, title: Str) -> Drawing
   draw(sides, title, puzzle_labels(made), Footer { lines, height })
 }
 
-fn key_sheet(made: Puzzle, sides: Panel, title: Str) -> Drawing {
-  proved require is_permutation(sides.stitches, made.stitches), sides.corner == made.corner
+fn key_sheet(made: Puzzle, sides: Sides, title: Str) -> Drawing {
+  proved require is_permutation(sides.grid.stitches, made.stitches),
+    sides.grid.corner == made.corner
   claim before draw(labels: shown) { key_labels(made) returned shown }
   claim draw returned result
 
@@ -201,12 +209,14 @@ fn key_sheet(made: Puzzle, sides: Panel, title: Str) -> Drawing {
 data Footer { lines: List<Html>, height: Int }
 
 // Where the back goes, from the front. They're side by side unless the design is a long border.
-fn back_offset(sides: Panel) -> (Int, Int) {
-  (width, height) = (sides.width(), sides.height())
+fn back_offset(sides: Sides) -> (Int, Int) {
+  (width, height) = (panel.width(sides), panel.height(sides))
   if width > 2 * height { (0, height + panel_gap) } else { (width + panel_gap, 0) }
 }
 
-fn content_width(sides: Panel) -> Int { max(back_offset(sides).0 + sides.width(), min_text_width) }
+fn content_width(sides: Sides) -> Int {
+  max(back_offset(sides).0 + panel.width(sides), min_text_width)
+}
 
 // How much width to allow a letter, as a share of its size. The font is up to the viewer, so these
 // are on the wide side.
@@ -228,27 +238,25 @@ fn size_to_fit(title: Str, room: Int) -> F64 {
 // A sheet before it's put on paper.
 data Drawing { title: Text, measures: Measures, shapes: Html }
 
-fn draw(sides: Panel, title: Str, labels: Map<Stitch, Label>, footer: Footer) -> Drawing {
-  claim every _, label in labels {
-    result.measures.number_sizes.has(label.size_and_baseline().0)
-  }
+fn draw(sides: Sides, title: Str, labels: Map<Stitch, Label>, footer: Footer) -> Drawing {
+  claim every _, label in labels { result.measures.number_sizes.has(label.font_size()) }
 
   claim every size in result.measures.number_sizes {
-    any _, label in labels { size == label.size_and_baseline().0 }
+    any _, label in labels { size == label.font_size() }
   }
 
   (back_x, back_y) = back_offset(sides)
-  footer_y = heading_height + back_y + sides.height() + margin
+  footer_y = heading_height + back_y + panel.height(sides) + margin
   (width, height) = (content_width(sides) + 2 * margin, footer_y + footer.height + margin / 2)
   title_size = size_to_fit(title, content_width(sides)).to_fixed(2)
-  number_sizes = labels.map((_, label) => label.size_and_baseline().0)
+  number_sizes = labels.map((_, label) => label.font_size())
   shapes: Html = """
     <text x="{margin}" y="68" font-size="{title_size}">{title}</text>
     <g transform="translate({margin} {heading_height})">
-    {sides.draw(:front, labels)}
+    {panel.draw(sides, :front, labels)}
     </g>
     <g transform="translate({margin + back_x} {heading_height + back_y})">
-    {sides.draw(:back, labels)}
+    {panel.draw(sides, :back, labels)}
     </g>
     <g class="footer" transform="translate({margin} {footer_y})">
     {footer.lines}</g>

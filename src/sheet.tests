@@ -55,7 +55,7 @@ test "a back that's too crowded is dropped for another" {
   design = chart.parse("o o o\n|X|X|\no o o")
   first = puzzle.make(design, 6).stitches
   expect make(design, 6, "").made.stitches == first
-  expect Panel(design.corner, first, widest_gap: 88) is none
+  expect Sides(design.corner, first, widest_gap: 88) is none
   expect make(design, 6, "", widest_gap: 88).made.stitches != first
   expect make(design, 6, "", widest_gap: 88).seed == 6
 }
