@@ -5,10 +5,10 @@ import io
 import system { Disk, Stdin }
 import ./chart
 import ./cloth { Design }
+import ./handout { Handout }
 import ./level { Level }
 import ./paper { Paper }
 import ./seeds
-import ./sheet
 import ./spreading
 
 // Makes a one-thread puzzle from a chart of front stitches.
@@ -46,7 +46,7 @@ claim never uses files except [
 ]
 
 // No folder is made or changed until there's a puzzle to put in it.
-claim before io.Folder.open_or_create(_) { make_sheets returned _ }
+claim before io.Folder.open_or_create(_) { make_handout returned _ }
 
 const max_chart_bytes = 20_000
 
@@ -55,10 +55,10 @@ fn read_chart(file: cli.FileOrDash) -> Text {
   reader.read_all(max_chart_bytes).utf8_lossy()
 }
 
-fn make_sheets(design: Design, options: Options, widest_gap: Int) -> sheet.Sheets {
+fn make_handout(design: Design, options: Options, widest_gap: Int) -> Handout {
   // The seed that's printed makes the same files by itself.
   claim if succeeds {
-    identical(result, sheet.make(design, result.seed, options.title, widest_gap))
+    identical(result, handout.make(design, result.seed, options.title, widest_gap))
   }
 
   claim if succeeds {
@@ -70,7 +70,7 @@ fn make_sheets(design: Design, options: Options, widest_gap: Int) -> sheet.Sheet
   }
 
   claim every seed in options.seed..=min(options.seed + 99, Int.max_value()) {
-    if sheet.make(design, seed, options.title, widest_gap) returns other
+    if handout.make(design, seed, options.title, widest_gap) returns other
         and options.level == other.level {
       succeeds and result.seed <= seed
     }
@@ -80,7 +80,7 @@ fn make_sheets(design: Design, options: Options, widest_gap: Int) -> sheet.Sheet
     lowest == options.seed and highest == min(options.seed + 99, Int.max_value())
   }
 
-  wanted = options.level else return sheet.make(design, options.seed, options.title, widest_gap)
+  wanted = options.level else return handout.make(design, options.seed, options.title, widest_gap)
   last = seeds.last_to_try(options.seed)
   seeds.first_with_level(design, wanted, options.seed, last, options.title, widest_gap)
 }
@@ -127,11 +127,11 @@ fn with_draft(
   })
 }
 
-fn save_sheets(options: Options, redirected: io.Stat?, sheets: sheet.Sheets) {
+fn save_handout(options: Options, redirected: io.Stat?, handout: Handout) {
   claim before with_draft(_, name, contents) {
-    (name == "puzzle.svg" and contents == sheets.puzzle_svg.bytes)
-      or (name == "key.svg" and contents == sheets.key_svg.bytes)
-      or (name == "nudges.txt" and contents == sheets.nudges_text().bytes)
+    (name == "puzzle.svg" and contents == handout.puzzle_svg.bytes)
+      or (name == "key.svg" and contents == handout.key_svg.bytes)
+      or (name == "nudges.txt" and contents == handout.nudges_text().bytes)
   }
 
   folder = io.Folder.open_or_create(options.folder.path())
@@ -141,9 +141,9 @@ fn save_sheets(options: Options, redirected: io.Stat?, sheets: sheet.Sheets) {
   }
 
   // Nothing is replaced until all three are written.
-  with_draft(folder, "puzzle.svg", sheets.puzzle_svg, puzzle => {
-    with_draft(folder, "key.svg", sheets.key_svg, key => {
-      with_draft(folder, "nudges.txt", sheets.nudges_text(), nudges => {
+  with_draft(folder, "puzzle.svg", handout.puzzle_svg, puzzle => {
+    with_draft(folder, "key.svg", handout.key_svg, key => {
+      with_draft(folder, "nudges.txt", handout.nudges_text(), nudges => {
         // These go first, so that a run that's cut short can't leave them beside a new puzzle.
         folder.remove("nudges.txt")
         folder.remove("key.svg")
@@ -176,11 +176,11 @@ fn run(widest_gap: Int) -> u8 {
   }
 
   design = chart.parse(text) catch e { return io.report(1, "one-thread: {e}") }
-  sheets = make_sheets(design, options, widest_gap) catch e {
+  handout = make_handout(design, options, widest_gap) catch e {
     return io.report(1, "one-thread: {e}")
   }
 
-  save_sheets(options, redirected, sheets) catch e {
+  save_handout(options, redirected, handout) catch e {
     return match e {
       ChartInTheWay(_) =>
         io.report(2, "one-thread: a sheet would replace the chart: choose another folder")
@@ -188,11 +188,11 @@ fn run(widest_gap: Int) -> u8 {
     }
   }
 
-  counts = "{sheets.made.stitches.size} stitches, {sheets.made.hints.size} numbered"
+  counts = "{handout.made.stitches.size} stitches, {handout.made.hints.size} numbered"
   Console.print("Saved puzzle.svg, key.svg and nudges.txt: {counts}.")
-  Console.print(paper_advice(sheets.readable_on))
+  Console.print(paper_advice(handout.readable_on))
   Console.print(
-    "Level: {sheets.level.name}. Seed: {sheets.seed}. Nudges: {sheets.nudged_steps.size}."
+    "Level: {handout.level.name}. Seed: {handout.seed}. Nudges: {handout.nudged_steps.size}."
   )
   0
 }

@@ -37,8 +37,8 @@ fn has_folder() -> Bool {
 
 const on_a4 = "Print both on A4 paper."
 
-fn summary(counts: Str, advice: Str, grade: Str) -> Text {
-  "Saved puzzle.svg, key.svg and nudges.txt: {counts}.\n{advice}\n{grade}\n"
+fn summary(counts: Str, advice: Str, level_line: Str) -> Text {
+  "Saved puzzle.svg, key.svg and nudges.txt: {counts}.\n{advice}\n{level_line}\n"
 }
 
 test "it saves a puzzle and its key" with scenarios {
@@ -48,7 +48,7 @@ test "it saves a puzzle and its key" with scenarios {
       stdout: summary("5 stitches, 1 numbered", on_a4, "Level: easy. Seed: 7. Nudges: 0."),
     }
 
-    sheets = sheet.make(chart.parse(dashes), 7, "Dashes")
+    sheets = handout.make(chart.parse(dashes), 7, "Dashes")
     expect read_file("sheets/puzzle.svg") == sheets.puzzle_svg
     expect read_file("sheets/key.svg") == sheets.key_svg
     expect read_file("sheets/nudges.txt") == ""
@@ -241,7 +241,7 @@ fn folder_contents() -> List<Found> {
 
 // The three files that a run saves for a small chart, and that run.
 fn small_files() -> List<Text> {
-  sheets = sheet.make(chart.parse(dashes), 1, "T")
+  sheets = handout.make(chart.parse(dashes), 1, "T")
   [sheets.puzzle_svg, sheets.key_svg, sheets.nudges_text()]
 }
 
@@ -268,7 +268,7 @@ test "whatever is in the folder, a run saves all three or changes nothing" (
 
 test "wherever the room runs out, a run names that file and changes nothing" with scenarios {
   occupant: Occupant = each(:nothing, :file(:private), :link)
-  sheets = sheet.make(chart.parse(samples.house), 1, "T")
+  sheets = handout.make(chart.parse(samples.house), 1, "T")
   sizes = [sheets.puzzle_svg.size, sheets.key_svg.size, sheets.nudges_text().size]
   at = each(0..3)
   room = sizes[..at].sum() + each(0, sizes[at] - 1)
@@ -324,7 +324,7 @@ test "two runs at once can't leave one's puzzle beside the other's key or nudges
 
 test "a run that's cut short can't leave a key or nudges beside another puzzle" with scenarios {
   earlier = each("o-o o-o", samples.house)
-  sets = [dashes, earlier].map(text => sheet.make(chart.parse(text), 1, "T"))
+  sets = [dashes, earlier].map(text => handout.make(chart.parse(text), 1, "T"))
   with_tool(() => {
     expect run_command("- sheets --title T", input: earlier).exit_code == 0
     finished = simulate(() => run_command("dashes.txt sheets --title T").exit_code == 0)
@@ -355,7 +355,7 @@ fn each_link_target() -> Path {
 }
 
 test "wherever the old sheets lead, a run saves its three and changes nothing else" with scenarios {
-  sheets = sheet.make(chart.parse("o-o o-o"), 1, "T")
+  sheets = handout.make(chart.parse("o-o o-o"), 1, "T")
   with_tool(() => {
     scenarios.write_file("sheets/may/old.svg", "old")
     if each(true, false) { make_link(each_link_target(), at: "sheets/puzzle.svg") }
@@ -411,9 +411,10 @@ test "a chart from a pipe replaces the old nudges" with scenarios {
 }
 
 // Both sheets have to be pages of this many millimetres.
-fn expect_sheets(text: Str, counts: Str, advice: Str, grade: Str, width: Int, height: Int) {
+fn expect_sheets(text: Str, counts: Str, advice: Str, level_line: Str, width: Int, height: Int) {
   scenarios.write_file("chart.txt", text)
-  expect run_command("chart.txt sheets") == CommandResult { stdout: summary(counts, advice, grade) }
+  expect run_command("chart.txt sheets")
+    == CommandResult { stdout: summary(counts, advice, level_line) }
   for saved in [read_file("sheets/puzzle.svg"), read_file("sheets/key.svg")] {
     expect saved is some(svg)
       and svg.cut('>').0.contains("width=\"{width}mm\" height=\"{height}mm\"")
@@ -422,20 +423,20 @@ fn expect_sheets(text: Str, counts: Str, advice: Str, grade: Str, width: Int, he
 
 test "a frame of 13 by 13 holes is too small to read on A4, and goes on A3" with scenarios {
   frame = samples.frame(13, 13, length: 4)
-  grade = "Level: hard. Seed: 1. Nudges: 1."
+  level_line = "Level: hard. Seed: 1. Nudges: 1."
   with_tool(() => {
-    expect_sheets(frame, "23 stitches, 1 numbered", "Print both on A3 paper.", grade, 420, 297)
+    expect_sheets(frame, "23 stitches, 1 numbered", "Print both on A3 paper.", level_line, 420, 297)
   })
 }
 
 test "the star goes on A4, on its side" with scenarios {
-  grade = "Level: fiendish. Seed: 1. Nudges: 11."
+  level_line = "Level: fiendish. Seed: 1. Nudges: 11."
   with_tool(() => {
     expect_sheets(
       samples.star,
       "47 stitches, 9 numbered",
       "Print both on A4 paper.",
-      grade,
+      level_line,
       297,
       210,
     )
@@ -444,9 +445,9 @@ test "the star goes on A4, on its side" with scenarios {
 
 test "a tall frame goes on A4, upright" with scenarios {
   frame = samples.frame(16, 2, length: 5)
-  grade = "Level: easy. Seed: 1. Nudges: 0."
+  level_line = "Level: easy. Seed: 1. Nudges: 0."
   with_tool(() => {
-    expect_sheets(frame, "15 stitches, 2 numbered", "Print both on A4 paper.", grade, 210, 297)
+    expect_sheets(frame, "15 stitches, 2 numbered", "Print both on A4 paper.", level_line, 210, 297)
   })
 }
 
@@ -464,13 +465,13 @@ test "a back that's spread out to show a crossing goes on A3" with scenarios {
 }
 
 test "the most stitches that a design may have go on A2, as dashes" with scenarios {
-  grade = "Level: easy. Seed: 1. Nudges: 0."
+  level_line = "Level: easy. Seed: 1. Nudges: 0."
   with_tool(() => {
     expect_sheets(
       sixty_dashes,
       "119 stitches, 1 numbered",
       "Print both on A2 paper.",
-      grade,
+      level_line,
       594,
       420,
     )
@@ -479,17 +480,24 @@ test "the most stitches that a design may have go on A2, as dashes" with scenari
 
 test "a frame of 14 by 14 holes, with numbers from 100 up, goes on A2" with scenarios {
   frame = samples.frame(14, 14, length: 1)
-  grade = "Level: fiendish. Seed: 1. Nudges: 44."
+  level_line = "Level: fiendish. Seed: 1. Nudges: 44."
   with_tool(() => {
-    expect_sheets(frame, "103 stitches, 1 numbered", "Print both on A2 paper.", grade, 594, 420)
+    expect_sheets(
+      frame,
+      "103 stitches, 1 numbered",
+      "Print both on A2 paper.",
+      level_line,
+      594,
+      420,
+    )
   })
 }
 
 test "a frame around the largest grid goes on A1" with scenarios {
   frame = samples.frame(26, 26, length: 25)
-  grade = "Level: easy. Seed: 1. Nudges: 0."
+  level_line = "Level: easy. Seed: 1. Nudges: 0."
   with_tool(() => {
-    expect_sheets(frame, "7 stitches, 2 numbered", "Print both on A1 paper.", grade, 841, 594)
+    expect_sheets(frame, "7 stitches, 2 numbered", "Print both on A1 paper.", level_line, 841, 594)
   })
 }
 
@@ -507,8 +515,8 @@ test "a tangle on the largest grid is saved on A0, with a warning" with scenario
   ]
   text = tangle.join("\n") + "\n".repeat(42) + ".\n".pad_start(52)
   warning = "Too large to read even on A0 paper: try a smaller grid."
-  grade = "Level: fiendish. Seed: 1. Nudges: 31."
-  with_tool(() => expect_sheets(text, "95 stitches, 24 numbered", warning, grade, 1189, 841))
+  level_line = "Level: fiendish. Seed: 1. Nudges: 31."
+  with_tool(() => expect_sheets(text, "95 stitches, 24 numbered", warning, level_line, 1189, 841))
 }
 
 const too_long = "one-thread: a chart can be at most 20000 bytes\n"

@@ -1,5 +1,5 @@
 // Works out what to tell a member who's stuck, one stitch at a time.
-import ./level { easy_limit }
+import ./level { Level, easy_limit, is_true_level }
 import ./method { settles, settles_all }
 import ./puzzle { Puzzle }
 import ./trails
@@ -16,9 +16,9 @@ pub spec fn is_stuck_at(made: Puzzle, told: [Size], step: Int) -> Bool {
     and every lower in 0..step { settles(made, told, 5, lower) }
 }
 
-pub proof fn only_easy_puzzles_have_none(made: Puzzle, grade: level.Level, told: [Size]) {
-  require level.is_true_level(made, grade), are_right(made, told)
-  claim told.is_empty() == (grade is :easy)
+pub proof fn only_easy_puzzles_have_none(made: Puzzle, level: Level, told: [Size]) {
+  require is_true_level(made, level), are_right(made, told)
+  claim told.is_empty() == (level is :easy)
 }
 
 pub fn steps_to_tell(made: Puzzle) -> List<Size> {

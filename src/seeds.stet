@@ -1,7 +1,7 @@
 // Tries one seed after another, for a puzzle of the level that's wanted.
 import ./cloth { Design }
+import ./handout { Handout, TooCrowded }
 import ./level { Level }
-import ./sheet { Sheets, TooCrowded }
 
 const max_seeds = 100
 
@@ -25,24 +25,24 @@ pub fn first_with_level(
   last: Int,
   title: Str,
   widest_gap: Int,
-) -> Sheets {
+) -> Handout {
   claim if succeeds { result.level == wanted and first <= result.seed <= last }
   claim if succeeds {
-    identical(result, sheet.make(design, result.seed, title, widest_gap))
+    identical(result, handout.make(design, result.seed, title, widest_gap))
   }
 
   // No seed that has the level is missed.
   claim every seed in first..=last {
-    if sheet.make(design, seed, title, widest_gap) returns sheets and sheets.level == wanted {
+    if handout.make(design, seed, title, widest_gap) returns other and other.level == wanted {
       succeeds and result.seed <= seed
     }
   }
 
   var others = List<Graded>()
   for seed in first..=last {
-    sheets = sheet.make(design, seed, title, widest_gap) catch TooCrowded {} { continue }
-    if sheets.level == wanted { return sheets }
-    others.push(Graded { seed, level: sheets.level })
+    tried = handout.make(design, seed, title, widest_gap) catch TooCrowded {} { continue }
+    if tried.level == wanted { return tried }
+    others.push(Graded { seed, level: tried.level })
   }
 
   nearest = nearest_to(wanted, others) else fail TooCrowded {}

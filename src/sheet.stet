@@ -1,9 +1,7 @@
-// Puts the two sides of the cloth on a page, as an SVG file.
+// Lays out the puzzle's sheet and the key's, and puts each on a page, as an SVG file.
 import markup
-import random
-import ./cloth { Design, Side, Stitch }
+import ./cloth { Side, Stitch }
 import ./level { Level }
-import ./nudges
 import ./panel { Label }
 import ./paper { Measures, Paper }
 import ./puzzle { Puzzle }
@@ -19,79 +17,6 @@ const line_height = 28
 const min_text_width = 900
 const list_column_width = 200
 const level_width = 190
-
-pub type Sheets {
-  pub readonly made: Puzzle,
-  pub readonly seed: Int,  // The one that was asked for, even if its first back was too crowded.
-  pub readonly level: Level,
-  pub readonly puzzle_svg: Text,
-  pub readonly key_svg: Text,
-  pub readonly nudged_steps: List<Size>,
-  pub readonly readable_on: Paper?,  // If they can't be read on any, they're on A0.
-}
-  claim level.is_true_level(@made, @level) and nudges.are_right(@made, @nudged_steps)
-
-pub fn Sheets.nudges_text(self) -> Text { nudges.text(@made, @nudged_steps) }
-
-pub data TooCrowded {}
-
-const max_backs = 8
-
-pub TooCrowded is Shown {
-  fn text(self) -> LogLine {
-    "the stitches are too crowded to read, with each of {max_backs} backs: try another --seed or a simpler design"
-  }
-}
-
-// Makes a puzzle that can be drawn clearly, and draws it. A crowded back is dropped for another.
-pub fn make(
-  design: Design,
-  seed: Int,
-  title: Str,
-  widest_gap: Int = spreading.max_hole_gap,
-) -> Sheets {
-  claim if succeeds { puzzle.is_completion(result.made.stitches, design) }
-  claim if succeeds { result.made.corner == design.corner }
-  claim if succeeds {
-    result.seed == seed and puzzle_sheet(grade: result.level) returned _
-  }
-
-  claim if succeeds {
-    any puzzle_sheet(made: asked) returned question {
-      any key_sheet(made: answered) returned answer {
-        asked == result.made
-          and answered == result.made
-          and paper.is_right_choice(result.readable_on, [question.measures, answer.measures])
-          and page(question, result.readable_on else :a0) returned result.puzzle_svg
-          and page(answer, result.readable_on else :a0) returned result.key_svg
-      }
-    }
-  }
-
-  var next_seed = seed, rng = random.new(seed)
-  for _ in 0..max_backs {
-    made = puzzle.make(design, next_seed)
-    if Sides(made.corner, made.stitches, widest_gap) is some(sides) {
-      grade = Level.of(made)
-      (question, answer) = (puzzle_sheet(made, grade, sides, title), key_sheet(made, sides, title))
-      readable_on = paper.smallest_for([question.measures, answer.measures])
-      used = readable_on else :a0
-      return Sheets {
-        made,
-        seed,
-        level: grade,
-        puzzle_svg: page(question, used),
-        key_svg: page(answer, used),
-        nudged_steps: nudges.steps_to_tell(made),
-        readable_on,
-      }
-    }
-
-    next_seed = rng.below(Int.max_value())
-  }
-
-  fail TooCrowded {}
-}
 
 // The puzzle numbers just the hints' stitches, as the key does, and has no arrows.
 fn puzzle_labels(made: Puzzle) -> Map<Stitch, Label> {
@@ -158,7 +83,7 @@ pub proof fn hints_are_stacked_as_sewn(
   }
 }
 
-fn puzzle_sheet(made: Puzzle, grade: Level, sides: Sides, title: Str) -> Drawing {
+pub fn for_puzzle(made: Puzzle, level: Level, sides: Sides, title: Str) -> Drawing {
   proved require is_permutation(sides.grid.stitches, made.stitches),
     sides.grid.corner == made.corner
   claim before draw(labels: shown) { puzzle_labels(made) returned shown }
@@ -176,13 +101,13 @@ fn puzzle_sheet(made: Puzzle, grade: Level, sides: Sides, title: Str) -> Drawing
 
   // These share a line in the white border below the footer, so they can't call for larger paper.
   height = rules.size * line_height
-  lines.push("<text class='level' y='{height}' font-weight='bold'>Level: {grade.name}</text>\n")
+  lines.push("<text class='level' y='{height}' font-weight='bold'>Level: {level.name}</text>\n")
   warning = "Crossings are no clue: the thread on top may have been sewn first."
   lines.push("<text class='warning' x='{level_width}' y='{height}'>{warning}</text>\n")
   draw(sides, title, puzzle_labels(made), Footer { lines, height })
 }
 
-fn key_sheet(made: Puzzle, sides: Sides, title: Str) -> Drawing {
+pub fn for_key(made: Puzzle, sides: Sides, title: Str) -> Drawing {
   proved require is_permutation(sides.grid.stitches, made.stitches),
     sides.grid.corner == made.corner
   claim before draw(labels: shown) { key_labels(made) returned shown }
@@ -236,7 +161,7 @@ fn size_to_fit(title: Str, room: Int) -> F64 {
 }
 
 // A sheet before it's put on paper.
-data Drawing { title: Text, measures: Measures, shapes: Html }
+pub type Drawing { title: Text, pub readonly measures: Measures, shapes: Html }
 
 fn draw(sides: Sides, title: Str, labels: Map<Stitch, Label>, footer: Footer) -> Drawing {
   claim every _, label in labels { result.measures.number_sizes.has(label.font_size()) }
@@ -266,7 +191,7 @@ fn draw(sides: Sides, title: Str, labels: Map<Stitch, Label>, footer: Footer) ->
 
 // Puts a drawing on a page of true size. The viewer scales the inner svg to fit inside the margins,
 // and shows nothing of it outside them.
-fn page(drawing: Drawing, used: Paper) -> Text {
+pub fn page(drawing: Drawing, used: Paper) -> Text {
   whole = used.page_for(drawing.measures)
   room = whole.room()
   contents: Html = """

@@ -1,7 +1,8 @@
 import ./chart
+import ./handout { Handout, make }
 import ./samples
 
-fn running_stitch(title: Str) -> Sheets { make(chart.parse("o-o o-o . . ."), 1, title) }
+fn running_stitch(title: Str) -> Handout { make(chart.parse("o-o o-o . . ."), 1, title) }
 
 test "the puzzle shows every stitch, and only the hints' numbers" {
   svg = running_stitch("Dashes").puzzle_svg
@@ -33,7 +34,8 @@ test "a title can't add markup" {
 }
 
 test "the key numbers every stitch, and lists them in order" {
-  Sheets { made, key_svg: svg, .. } = running_stitch("Dashes")
+  sheets = running_stitch("Dashes")
+  (made, svg) = (sheets.made, sheets.key_svg)
   expect svg.count(`class="number"`) == 3
   steps = svg.split_text(`class="step"`).list()
   expect steps.size == 4
@@ -41,27 +43,6 @@ test "the key numbers every stitch, and lists them in order" {
     expect steps[at + 1].contains(">{at + 1}<") and steps[at + 1].contains(">{side}<")
     expect steps[at + 1].contains("{made.key[at].from.name()} → {made.key[at].to.name()}")
   }
-}
-
-// A program that found everything too crowded would keep its claims.
-test "any chart gets its sheets" (chart_seed: Int, seed: Int) {
-  drawn = samples.drawing(chart_seed, 10)
-  sheets = make(chart.parse(drawn.chart), seed, "")
-  expect sheets.puzzle_svg.count(`class="stitch"`) == 2 * drawn.stitches.size - 1
-}
-
-// No chart is known to be crowded at the real widest gap, so these two tests allow less.
-test "a back that's too crowded is dropped for another" {
-  design = chart.parse("o o o\n|X|X|\no o o")
-  first = puzzle.make(design, 6).stitches
-  expect make(design, 6, "").made.stitches == first
-  expect Sides(design.corner, first, widest_gap: 88) is none
-  expect make(design, 6, "", widest_gap: 88).made.stitches != first
-  expect make(design, 6, "", widest_gap: 88).seed == 6
-}
-
-test "a design that's too crowded with any back gets no sheets" {
-  expect make(chart.parse("o-o\n|X|\no-o"), 1, "", widest_gap: 88) fails TooCrowded {}
 }
 
 // Returns the title's font size, and the room from where it starts to the edge of the drawing.
@@ -91,19 +72,6 @@ test "a title of any length and letter is shown whole, on both sheets" {
     (size, room) = title_size_and_room(svg)
     expect 0.0 < size * width * F64(length) < room
   }
-}
-
-test "the samples all go on A4" {
-  for design in samples.all() { expect make(design, 1, "").readable_on == :a4 }
-}
-
-test "a title that's set tiny doesn't call for larger paper" {
-  expect running_stitch("W".repeat(2000)).readable_on == :a4
-}
-
-test "a grid that fits A3 needs A2 once its key has numbers from 100 up" {
-  expect make(chart.parse(samples.frame(15, 13, length: 2)), 1, "").readable_on == :a3
-  expect make(chart.parse(samples.frame(15, 13, length: 1)), 1, "").readable_on == :a2
 }
 
 test "a key with a long list is upright, though its puzzle is on its side" {
