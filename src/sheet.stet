@@ -18,6 +18,11 @@ const min_text_width = 900
 const list_column_width = 200
 const level_width = 190
 
+// From a footer's last baseline to the drawing's bottom edge. The puzzle's border is a line
+// thinner, so that its line for the level and the warning can't call for larger paper.
+const key_bottom_border = 52
+const puzzle_bottom_border = key_bottom_border - line_height
+
 // The puzzle numbers just the hints' stitches, as the key does, and has no arrows.
 fn puzzle_labels(made: Puzzle) -> Map<Stitch, Label> {
   claim every hint in made.hints {
@@ -99,12 +104,14 @@ pub fn for_puzzle(made: Puzzle, level: Level, sides: Sides, title: Str) -> Drawi
   var lines = List<Html>()
   for at, rule in rules { lines.push("<text y='{at * line_height}'>{rule}</text>\n") }
 
-  // These share a line in the white border below the footer, so they can't call for larger paper.
-  height = rules.size * line_height
-  lines.push("<text class='level' y='{height}' font-weight='bold'>Level: {level.name}</text>\n")
+  last_baseline = rules.size * line_height
+  lines.push(
+    "<text class='level' y='{last_baseline}' font-weight='bold'>Level: {level.name}</text>\n"
+  )
   warning = "Crossings are no clue: the thread on top may have been sewn first."
-  lines.push("<text class='warning' x='{level_width}' y='{height}'>{warning}</text>\n")
-  draw(sides, title, puzzle_labels(made), Footer { lines, height })
+  lines.push("<text class='warning' x='{level_width}' y='{last_baseline}'>{warning}</text>\n")
+  footer = Footer { lines, height: last_baseline + puzzle_bottom_border }
+  draw(sides, title, puzzle_labels(made), footer)
 }
 
 pub fn for_key(made: Puzzle, sides: Sides, title: Str) -> Drawing {
@@ -127,10 +134,13 @@ pub fn for_key(made: Puzzle, sides: Sides, title: Str) -> Drawing {
       """)
   }
 
-  draw(sides, "{title}: the key", key_labels(made), Footer { lines, height: rows * line_height })
+  last_baseline = (rows - 1) * line_height
+  footer = Footer { lines, height: last_baseline + key_bottom_border }
+  draw(sides, "{title}: the key", key_labels(made), footer)
 }
 
-// What goes under the cloth. Its first baseline is at the origin.
+// What goes under the cloth. Its first baseline is at the origin, and its height reaches from there
+// past all of its lines, to the drawing's bottom edge.
 data Footer { lines: List<Html>, height: Int }
 
 // Where the back goes, from the front. They're side by side unless the design is a long border.
@@ -172,7 +182,7 @@ fn draw(sides: Sides, title: Str, labels: Map<Stitch, Label>, footer: Footer) ->
 
   (back_x, back_y) = back_offset(sides)
   footer_y = heading_height + back_y + panel.height(sides) + margin
-  (width, height) = (content_width(sides) + 2 * margin, footer_y + footer.height + margin / 2)
+  (width, height) = (content_width(sides) + 2 * margin, footer_y + footer.height)
   title_size = size_to_fit(title, content_width(sides)).to_fixed(2)
   number_sizes = labels.map((_, label) => label.font_size())
   shapes: Html = """
