@@ -33,6 +33,7 @@ pub TooCrowded is Shown {
 }
 
 // Makes a puzzle that can be drawn clearly, and draws it. A crowded back is dropped for another.
+// Only tests vary `widest_gap`, as `Sides.new` explains.
 pub fn make(
   design: Design,
   seed: Int,

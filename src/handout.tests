@@ -1,5 +1,6 @@
 import ./chart
 import ./samples
+import ./spreading { min_hole_gap }
 
 // A program that found everything too crowded would keep its claims.
 test "any chart gets its sheets" (chart_seed: Int, seed: Int) {
@@ -13,13 +14,13 @@ test "a back that's too crowded is dropped for another" {
   design = chart.parse("o o o\n|X|X|\no o o")
   first = puzzle.make(design, 6).stitches
   expect make(design, 6, "").made.stitches == first
-  expect Sides(design.corner, first, widest_gap: 88) is none
-  expect make(design, 6, "", widest_gap: 88).made.stitches != first
-  expect make(design, 6, "", widest_gap: 88).seed == 6
+  expect Sides(design.corner, first, widest_gap: min_hole_gap) is none
+  expect make(design, 6, "", widest_gap: min_hole_gap).made.stitches != first
+  expect make(design, 6, "", widest_gap: min_hole_gap).seed == 6
 }
 
 test "a design that's too crowded with any back gets no sheets" {
-  expect make(chart.parse("o-o\n|X|\no-o"), 1, "", widest_gap: 88) fails TooCrowded {}
+  expect make(chart.parse("o-o\n|X|\no-o"), 1, "", widest_gap: min_hole_gap) fails TooCrowded {}
 }
 
 test "the samples all go on A4" {

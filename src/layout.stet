@@ -156,17 +156,31 @@ const label_shares = List
   .sorted_by(offset => offset.abs())
   .map(offset => 0.5 + 0.02 * F64(offset))
 
+// A spot's room is its distance from the nearest other thread, in radii of a label.
+// src/legibility.stet asks for 1.35 of those from a thread, but 2.5 from a hole and 3.05 from
+// another label, because of the arrows. So the distances to those are first cut by the difference,
+// or by a little more.
+const extra_for_hole = 1.15
+const extra_for_label = 1.8
+
+// This leaves about a radius to spare. More counts for nothing, so that a label stays near the
+// middle.
+const ample_room = 2.4
+
 // The spot nearest the thread's middle that's well clear of holes, other threads and their labels,
 // or else the clearest that there is.
 pub fn clear_share(thread: Thread, all: [Thread], holes: [Point], label_radius: F64) -> F64 {
   others = all.filter(other => other.stitch != thread.stitch)
   label_shares.max_by(share => {
     spot = thread.curve.at(share)
-    var room = 2.4 * label_radius
-    for hole in holes { room = min(room, spot.distance(hole) - 1.15 * label_radius) }
+    var room = ample_room * label_radius
+    for hole in holes {
+      room = min(room, spot.distance(hole) - extra_for_hole * label_radius)
+    }
+
     for other in others {
       room = min(room, other.curve.distance(spot))
-      room = min(room, spot.distance(other.label()) - 1.8 * label_radius)
+      room = min(room, spot.distance(other.label()) - extra_for_label * label_radius)
     }
 
     room

@@ -50,6 +50,7 @@ claim never uses files except [
 // No folder is made or changed until there's a puzzle to put in it.
 claim before io.Folder.open_or_create(_) { make_handout returned _ }
 
+// Only tests vary `widest_gap`, as `Sides.new` explains.
 fn make_handout(design: Design, options: Options, widest_gap: Int) -> Handout {
   // The seed that's printed makes the same files by itself.
   claim if succeeds {
@@ -89,6 +90,8 @@ fn paper_advice(readable_on: Paper?) -> Text {
 
 fn main() -> u8 { run(spreading.max_hole_gap) }
 
+// This is apart from `main` only so that a test can narrow `widest_gap`, and make a design too
+// crowded.
 fn run(widest_gap: Int) -> u8 {
   options = cli.read<Options>("one-thread") catch e { return cli.report(e) }
   source = ChartFile.of(options.chart)

@@ -119,7 +119,7 @@ test "a mistake in the chart is reported, and the last sheets are kept" with sce
 
 // No chart is known to be crowded at the real widest gap, so this allows less.
 test "a design that's too crowded is reported, and the last sheets are kept" with scenarios {
-  scenarios.run(() => run(widest_gap: 88), autostart: false, scene: () => {
+  scenarios.run(() => run(widest_gap: spreading.min_hole_gap), autostart: false, scene: () => {
     expect run_command("- sheets", input: dashes).exit_code == 0
     before = saved_files()
     options = each("", " --level easy")

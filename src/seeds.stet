@@ -18,6 +18,7 @@ pub LevelNotFound is Shown {
 // The search stops early at the largest seed.
 pub fn last_to_try(first: Int) -> Int { first.checked_add(max_seeds - 1) else Int.max_value() }
 
+// Only tests vary `widest_gap`, as `Sides.new` explains.
 pub fn first_with_level(
   design: Design,
   wanted: Level,

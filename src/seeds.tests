@@ -1,4 +1,5 @@
 import ./chart
+import ./spreading { min_hole_gap }
 
 test last_to_try {
   40                    => 139
@@ -27,9 +28,9 @@ test nearest_seed {
 test "a seed that's too crowded is passed over, but counts" {
   // Of the seeds from 0 to 24, only 5 can be drawn.
   design = chart.parse("o o o\n|X X|\no o o\n|X X|\no o o")
-  expect first_with_level(design, :medium, 3, 5, "", 88).seed == 5
-  expect first_with_level(design, :medium, 3, 4, "", 88) fails TooCrowded {}
-  expect first_with_level(design, :easy, 4, 6, "", 88) fails LevelNotFound {
+  expect first_with_level(design, :medium, 3, 5, "", min_hole_gap).seed == 5
+  expect first_with_level(design, :medium, 3, 4, "", min_hole_gap) fails TooCrowded {}
+  expect first_with_level(design, :easy, 4, 6, "", min_hole_gap) fails LevelNotFound {
     first: 4,
     last: 6,
     nearest: Graded { seed: 5, level: :medium },

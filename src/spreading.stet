@@ -29,8 +29,8 @@ pub type Sides {
   claim crossings.are_true(@front) and crossings.are_true(@back)
 
 // Returns none if the stitches are too crowded to draw both truly and clearly, even at the widest
-// gap. Only tests choose `widest_gap`. No chart is known to be too crowded at the real one, so they
-// allow less, to reach the code that deals with one that is.
+// gap. Only tests vary `widest_gap`. No chart is known to be too crowded at `max_hole_gap`, so they
+// pass `min_hole_gap`, which allows no spreading, to reach the code that deals with one that is.
 pub fn Sides.new(corner: Hole, stitches: [Stitch], widest_gap: Int = max_hole_gap) -> Sides? {
   claim if result is some(sides) {
     sides.grid.corner == corner and is_permutation(sides.grid.stitches, stitches)

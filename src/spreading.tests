@@ -28,6 +28,14 @@ fn tangled_back(seed: Int) -> List<Stitch> {
   stitches
 }
 
+// At the narrowest gap, this seed's back is legible but untrue, and mending has to swing a thread
+// around a hole. At a wider gap, there's room for it between the holes. Any seed like that would
+// do.
+const mended_around_a_hole = 56
+
+// This seed's is legible but untrue too, and at the narrowest gap no mending puts it right.
+const beyond_mending = 23
+
 test "however a back is tangled, it's drawn with the cloth's crossings" (seed: Int) {
   set_time_limit(5m)
   sides = Sides(samples.hole(2, 9), tangled_back(seed)) else return
@@ -49,7 +57,7 @@ test "a legible back is kept, and only moved if it's untrue, while a crowded one
 
 test "a thread swings around a hole only if there's no room for it between them" {
   set_time_limit(120s)
-  (corner, stitches) = (samples.hole(2, 9), tangled_back(56))
+  (corner, stitches) = (samples.hole(2, 9), tangled_back(mended_around_a_hole))
   holes = layout.holes_in_use(stitches, :back, corner)
   widest_gap = each(min_hole_gap, max_hole_gap)
   sides = Sides(corner, stitches, widest_gap) else panic("too crowded")
@@ -59,7 +67,7 @@ test "a thread swings around a hole only if there's no room for it between them"
 
 test "a back that has no room to be true is too crowded" {
   set_time_limit(120s)
-  (corner, stitches) = (samples.hole(2, 9), tangled_back(23))
+  (corner, stitches) = (samples.hole(2, 9), tangled_back(beyond_mending))
   narrowest = Grid { corner, stitches, hole_gap: min_hole_gap }
   usual = layout.threads(stitches, :back, corner, narrowest.in_gaps(label_radius))
   expect narrowest.can_be_read(usual, :back)
