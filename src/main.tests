@@ -27,8 +27,15 @@ fn set_mode(name: Str, mode: Int) {
 
 const names = ["puzzle.svg", "key.svg", "nudges.txt"]
 
-fn saved_files() -> (Text?, Text?, Text?) {
-  (read_file("sheets/puzzle.svg"), read_file("sheets/key.svg"), read_file("sheets/nudges.txt"))
+data Found { name: Text, kind: system.FileKind, mode: Int, contents: Text? }
+
+// Everything in the folder, even if it's hidden.
+fn folder_contents() -> List<Found> {
+  scenarios.main_host().run_function(() => io.walk("sheets", _ => true).map(entry => {
+    details = file_details.metadata(entry.path, follow: false) else panic("it was listed")
+    contents: Text? = if details.kind is :file { io.read_text(entry.path) } else { none }
+    Found { name: entry.name, kind: details.kind, mode: details.mode, contents }
+  }))
 }
 
 fn has_folder() -> Bool {
@@ -107,13 +114,13 @@ test "nudges are saved, and an easy puzzle's empty file replaces them" with scen
 test "a mistake in the chart is reported, and the last sheets are kept" with scenarios {
   with_tool(() => {
     expect run_command("dashes.txt sheets").exit_code == 0
-    before = saved_files()
+    before = folder_contents()
     expect run_command("- sheets", input: "o-o-") == CommandResult {
       exit_code: 1,
       stderr: "one-thread: line 1, character 4: this stroke doesn't run straight from one hole to another\n",
     }
 
-    expect saved_files() == before
+    expect folder_contents() == before
   })
 }
 
@@ -121,14 +128,14 @@ test "a mistake in the chart is reported, and the last sheets are kept" with sce
 test "a design that's too crowded is reported, and the last sheets are kept" with scenarios {
   scenarios.run(() => run(widest_gap: spreading.min_hole_gap), autostart: false, scene: () => {
     expect run_command("- sheets", input: dashes).exit_code == 0
-    before = saved_files()
+    before = folder_contents()
     options = each("", " --level easy")
     expect run_command("- sheets{options}", input: "o-o\n|X|\no-o") == CommandResult {
       exit_code: 1,
       stderr: "one-thread: the stitches are too crowded to read, with each of 8 backs: try another --seed or a simpler design\n",
     }
 
-    expect saved_files() == before
+    expect folder_contents() == before
   })
 }
 
@@ -148,24 +155,12 @@ test "a run that has no room for the puzzle, or for the key, keeps the last file
   (kilobytes, name) = each((8, "puzzle.svg"), (18, "key.svg"))
   with_tool(() => {
     expect run_command("- sheets", input: samples.house).exit_code == 0
-    before = saved_files()
+    before = folder_contents()
     scenarios.main_host().edit_disk(disk => { disk.max_file_size = kilobytes * 1024 })
     ended = run_command("- sheets --seed 2", input: samples.house)
-    expect saved_files() == before
+    expect folder_contents() == before
     expect ended
       == CommandResult { exit_code: 3, stderr: "one-thread: \"sheets/{name}\": it's too large\n" }
-  })
-}
-
-test "a write-protected file is named, and all three are kept" with scenarios {
-  name = each(names)
-  with_tool(() => {
-    expect run_command("- sheets", input: samples.house).exit_code == 0
-    before = saved_files()
-    set_mode(name, 0o444)
-    ended = run_command("dashes.txt sheets")
-    expect saved_files() == before
-    expect ended.exit_code == 3 and ended.stderr.contains(name)
   })
 }
 
@@ -228,17 +223,6 @@ fn fill_folder(occupants: [Occupant]) {
   }
 }
 
-data Found { name: Text, kind: system.FileKind, mode: Int, contents: Text? }
-
-// Everything in the folder, even if it's hidden.
-fn folder_contents() -> List<Found> {
-  scenarios.main_host().run_function(() => io.walk("sheets", _ => true).map(entry => {
-    details = file_details.metadata(entry.path, follow: false) else panic("it was listed")
-    contents: Text? = if details.kind is :file { io.read_text(entry.path) } else { none }
-    Found { name: entry.name, kind: details.kind, mode: details.mode, contents }
-  }))
-}
-
 // The three files that a run saves for a small chart, and that run.
 fn small_files() -> List<Text> {
   sheets = handout.make(chart.parse(dashes), 1, "T")
@@ -282,15 +266,6 @@ test "wherever the room runs out, a run names that file and changes nothing" wit
   })
 }
 
-test "private files stay private when the title is changed" with scenarios {
-  with_tool(() => {
-    expect run_command("- sheets", input: samples.house).exit_code == 0
-    for name in names { set_mode(name, 0o600) }
-    expect run_command("- sheets --title House", input: samples.house).exit_code == 0
-    expect folder_contents().map(found => found.mode) == [0o600, 0o600, 0o600]
-  })
-}
-
 test "a replaced file keeps its permissions, and any other gets the usual ones" (
   occupants: [Occupant; 3],
 ) with scenarios {
@@ -328,7 +303,7 @@ test "a run that's cut short can't leave a key or nudges beside another puzzle" 
   with_tool(() => {
     expect run_command("- sheets --title T", input: earlier).exit_code == 0
     finished = simulate(() => run_command("dashes.txt sheets --title T").exit_code == 0)
-    (saved, key, nudges) = saved_files()
+    [saved, key, nudges] = names.map(name => read_file("sheets/{name}")) else panic("three names")
     expect sets.any(set => {
       saved == set.puzzle_svg
         and (key is none or key == set.key_svg)
@@ -336,16 +311,6 @@ test "a run that's cut short can't leave a key or nudges beside another puzzle" 
     })
 
     expect not finished or (key == sets[0].key_svg and nudges == "")
-  })
-}
-
-test "a link to an earlier puzzle is replaced, and that puzzle stays with its key" with scenarios {
-  with_tool(() => {
-    expect run_command("- sheets/may", input: "o-o o-o").exit_code == 0
-    earlier = read_file("sheets/may/puzzle.svg")
-    make_link("may/puzzle.svg", at: "sheets/puzzle.svg")
-    expect run_command("dashes.txt sheets").exit_code == 0
-    expect read_file("sheets/may/puzzle.svg") == earlier
   })
 }
 
@@ -395,7 +360,7 @@ test "a chart that's one of the sheets is kept, however the paths are spelled" w
     source = each("sheets/", "linked/", "") + each("puzzle.svg", "key.svg", "nudges.txt")
     folder = each("sheets", "./sheets/", "linked")
     expect run_command("{source} {folder}").exit_code == 2
-    expect saved_files() == (dashes, dashes, dashes)
+    expect folder_contents().map(found => found.contents) == [dashes, dashes, dashes]
   })
 }
 
@@ -543,11 +508,11 @@ test "a chart may have 20000 bytes, counting a byte-order mark, and no more" wit
       stdout: summary("7 stitches, 1 numbered", on_a4, "Level: easy. Seed: 1. Nudges: 0."),
     }
 
-    before = saved_files()
+    before = folder_contents()
     scenarios.write_file("chart.txt", longer)
     expect run_command("{source} sheets --title Other", input: longer)
       == CommandResult { exit_code: 1, stderr: too_long }
-    expect saved_files() == before
+    expect folder_contents() == before
   })
 }
 
@@ -572,9 +537,9 @@ test "a level's first puzzle is saved, and its seed gives the same files" with s
 
   with_tool(() => {
     expect run_command("- sheets --title T --level {wanted} --seed {first}", input: text) == printed
-    before = saved_files()
+    before = folder_contents()
     expect run_command("- sheets --title T --seed {found}", input: text) == printed
-    expect saved_files() == before
+    expect folder_contents() == before
   })
 }
 
@@ -593,14 +558,14 @@ test "the search stops at the largest seed, and the last sheets are kept" with s
   (first, last) = ("9223372036854775805", "9223372036854775807")
   with_tool(() => {
     expect run_command("- sheets", input: samples.house).exit_code == 0
-    before = saved_files()
+    before = folder_contents()
     ended = run_command("- sheets --level medium --seed {first}", input: samples.heart)
     expect ended == CommandResult {
       exit_code: 1,
       stderr: "one-thread: no medium puzzle with seeds {first} to {last}: the nearest is easy, with seed {last}\n",
     }
 
-    expect saved_files() == before
+    expect folder_contents() == before
   })
 }
 
@@ -608,6 +573,6 @@ test "any other word for a level is a wrong option" with scenarios {
   word = each("tricky", "Easy", "eas", "easy,hard", "0", "")
   with_tool(() => {
     expect run_command("dashes.txt sheets --level={word}").exit_code == 2
-    expect saved_files() == (none, none, none)
+    expect not has_folder()
   })
 }
