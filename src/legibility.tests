@@ -1,12 +1,4 @@
-import ./cloth { Stitch }
-import ./samples
-
-// A straight thread between two holes, each given as its row and column.
-fn thread_at(from: (Int, Int), to: (Int, Int), label_share: F64 = 0.5) -> Thread {
-  stitch = Stitch.between(:front, samples.hole(from.0, from.1), samples.hole(to.0, to.1))
-  curve = Curve { start: Point.of(stitch.first), end: Point.of(stitch.last), bow: 0.0 }
-  Thread { stitch, curve, label_share }
-}
+import ./samples { bowed, thread_at }
 
 fn can_read(laid: [Thread]) -> Bool {
   is_legible(laid, laid.flat_map(thread => [thread.curve.start, thread.curve.end]), 0.1)
@@ -37,15 +29,15 @@ test "two numbers or their arrows may not touch, even if each is clear of the ot
 
 test "two threads may not lie along each other, though their numbers and holes are clear" {
   straight = thread_at((0, 0), (1, 3), 0.8)
-  level = thread_at((0, 0), (0, 2), 0.85)
-  expect can_read([straight, Thread { ..level, curve: Curve { ..level.curve, bow: 0.32 } }])
-  expect not can_read([straight, Thread { ..level, curve: Curve { ..level.curve, bow: -0.32 } }])
+  flat = thread_at((0, 0), (0, 2), 0.85)
+  expect can_read([straight, bowed(flat, 0.32)])
+  expect not can_read([straight, bowed(flat, -0.32)])
 }
 
 test "a bowed thread may cross another, but not merge with it and part again" {
   (upper, lower) = (thread_at((0, 0), (0, 6), 0.15), thread_at((1, 0), (1, 6), 0.85))
-  bowed = Thread { ..upper, curve: Curve { ..upper.curve, bow: -0.97 } }
-  expect can_read([bowed, thread_at((0, 3), (2, 3), 0.2)])
-  expect bowed.curve.share_near(lower.curve, 0.075) < max_share_touching
-  expect not can_read([bowed, lower])
+  sagging = bowed(upper, -0.97)
+  expect can_read([sagging, thread_at((0, 3), (2, 3), 0.2)])
+  expect sagging.curve.share_near(lower.curve, 0.075) < max_share_touching
+  expect not can_read([sagging, lower])
 }

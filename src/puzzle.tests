@@ -2,8 +2,6 @@ import ./chart
 import ./model
 import ./samples
 
-const heart_chart: [u8] = embed "../designs/heart.txt"
-
 fn expect_fair(puzzle: Puzzle) {
   expect model.orders(puzzle.stitches, puzzle.hints) == [puzzle.key.map(pass => Int(pass.stitch))]
   for hint in puzzle.hints {
@@ -37,12 +35,12 @@ test "the planner's check refuses a stitch that's missing, added or doubled" {
 }
 
 test "the heart needs only a few numbers" {
-  heart = chart.parse(heart_chart.utf8_lossy())
+  heart = chart.parse(samples.heart)
   expect make(heart, each(1..=5)).hints.size <= 3
 }
 
 test "a back that's too hard is dropped for another" {
-  heart = chart.parse(heart_chart.utf8_lossy())
+  heart = chart.parse(samples.heart)
   easier = make(heart, 1, allowance: 1)
   expect easier.stitches != make(heart, 1).stitches
   expect_fair(easier)

@@ -1,7 +1,9 @@
-// Designs that the tests of several modules share.
+// Designs and threads that the tests of several modules share.
 import random
 import ./chart
 import ./cloth { Design, Hole, Stitch }
+import ./geometry { Curve, Point }
+import ./layout { Thread }
 
 const charts = embed "../designs/"
 
@@ -76,6 +78,18 @@ pub fn drawing(seed: Int, most: Int) -> Drawing {
 }
 
 pub fn hole(row: Int, column: Int) -> Hole { Hole { row: u8(row), column: u8(column) } }
+
+// A straight thread between two holes, each given as its row and column.
+pub fn thread_at(from: (Int, Int), to: (Int, Int), label_share: F64 = 0.5) -> Thread {
+  stitch = Stitch.between(:back, hole(from.0, from.1), hole(to.0, to.1))
+  curve = Curve { start: Point.of(stitch.first), end: Point.of(stitch.last), bow: 0.0 }
+  Thread { stitch, curve, label_share }
+}
+
+// A thread that runs left to right bows upward.
+pub fn bowed(thread: Thread, bow: F64) -> Thread {
+  Thread { ..thread, curve: Curve { ..thread.curve, bow } }
+}
 
 type Canvas = List<List<Char>>
 
