@@ -8,8 +8,10 @@ import sys
 from fractions import Fraction
 
 sys.dont_write_bytecode = True
-from solve_sheets import (CROSSES, FLAG, LARGEST_GRID, LARGEST_LATTICE, TWO_ROWS, drawing_on,
-                          points_along, random_chart, read_side, run_program, with_class)
+from helpers.charts import CROSSES, FLAG, LARGEST_GRID, LARGEST_LATTICE, TWO_ROWS, random_chart
+from helpers.lines import points_along
+from helpers.program import run_program
+from helpers.reading import drawing_on, read_side, with_class
 
 # The chart, seed and options, what's printed, and every crossing as (top, under).
 CASES = [

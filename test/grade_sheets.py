@@ -6,8 +6,9 @@ import random
 import sys
 
 sys.dont_write_bytecode = True
-from solve_sheets import (CROSSES, FLAG, LARGEST_GRID, LARGEST_LATTICE, level_on, random_chart,
-                          read_sheet, run_program)
+from helpers.charts import CROSSES, FLAG, LARGEST_GRID, LARGEST_LATTICE, random_chart
+from helpers.program import run_program
+from helpers.reading import level_on, read_sheet
 
 LIMITS = {"easy": 5, "medium": 20, "hard": 80}
 
