@@ -9,9 +9,9 @@ from fractions import Fraction
 
 sys.dont_write_bytecode = True
 from helpers.charts import CROSSES, FLAG, LARGEST_GRID, LARGEST_LATTICE, TWO_ROWS, random_chart
-from helpers.lines import points_along
+from helpers.checks import assert_legible
 from helpers.program import run_program
-from helpers.reading import drawing_on, read_side, with_class
+from helpers.reading import read_panels, with_class
 
 # The chart, seed and options, what's printed, and every crossing as (top, under).
 CASES = [
@@ -45,26 +45,6 @@ MISLEADING = [
     ("                        o-o\n\no---o-----o   o-o-----o-o-o\n\no---o---o-o\n", 104),
 ]
 
-Thread = collections.namedtuple("Thread", "stitch number line")
-
-
-def threads_on(page, side):
-    """Returns the side's threads in the order that they're painted, so the last is on top."""
-    sheet = drawing_on(page)
-    [panel] = with_class(sheet, side)
-    groups = with_class(panel, "stitch")
-    numbers, _, _ = read_side(sheet, side)
-    for part in panel[:list(panel).index(groups[-1])]:
-        assert part.get("class") != "number", "a thread covers a number or its arrow"
-        assert not part.findall("*[@r='6.5']"), "a thread covers a dark hole"
-    for edge, color, _ in groups:
-        assert edge.get("d") == color.get("d") and edge.get("stroke") == "#fffdf7"
-        assert float(edge.get("stroke-width")) > float(color.get("stroke-width")), "no pale edges"
-    lines = [points_along(group[0].get("d")) for group in groups]
-    threads = [Thread(stitch, numbers[stitch], line) for stitch, line in zip(numbers, lines)]
-    assert_true_to_cloth(threads)
-    return threads
-
 
 def is_left_of(point, start, end):
     return ((point - start) / (end - start)).imag < 0
@@ -81,12 +61,13 @@ def cross(one, other):
     )
 
 
-def crossings_on(page):
-    return [
-        (top, under)
-        for side in ["front", "back"]
-        for under, top in itertools.combinations(threads_on(page, side), 2) if cross(top, under)
-    ]
+def crossings_on(panel):
+    """Returns each pair of threads that cross, as (top, under)."""
+    return [(top, under) for under, top in itertools.combinations(panel.threads, 2) if cross(top, under)]
+
+
+def numbered_crossings_on(panels):
+    return {(top.number, under.number) for panel in panels for top, under in crossings_on(panel)}
 
 
 def on_cloth(one, other):
@@ -113,12 +94,33 @@ def assert_true_to_cloth(threads):
         assert meeting != "apart" or not cross(one, other), "a drawn crossing isn't on the cloth"
 
 
+def assert_painted_in_layers(panel):
+    """The threads go below the holes and numbers, each with pale edges that show what it lies over."""
+    parts = list(panel.element)
+    for part in parts[:parts.index(panel.threads[-1].element)]:
+        assert part.get("class") != "number", "a thread covers a number or its arrow"
+        assert not part.findall("*[@r='6.5']"), "a thread covers a dark hole"
+    for edge, color, _ in (thread.element for thread in panel.threads):
+        assert edge.get("d") == color.get("d") and edge.get("stroke") == "#fffdf7"
+        assert float(edge.get("stroke-width")) > float(color.get("stroke-width")), "no pale edges"
+
+
+def checked_panels(page):
+    """Returns both sides, once they've been found legible, painted in layers and true to the cloth."""
+    panels = read_panels(page)
+    assert_legible(page, panels)
+    for panel in panels:
+        assert_painted_in_layers(panel)
+        assert_true_to_cloth(panel.threads)
+    return panels
+
+
 def check_case(chart, seed, options, counts, level, nudges, expected):
     printed, pages = run_program(chart, seed, *options)
     assert printed == [f"Saved puzzle.svg, key.svg and nudges.txt: {counts} numbered.",
                        "Print both on A4 paper.", f"Level: {level}. Seed: {seed}. Nudges: {nudges}."]
     for page in pages:
-        assert {(top.number, under.number) for top, under in crossings_on(page)} == expected
+        assert numbered_crossings_on(checked_panels(page)) == expected
 
 
 def check_curved_case(chart, seed, counts, holes, expected):
@@ -127,39 +129,43 @@ def check_curved_case(chart, seed, counts, holes, expected):
                        "Print both on A4 paper.", f"Level: easy. Seed: {seed}. Nudges: 0."]
     listed = [step[-1].text for step in with_class(key, "step")]
     assert listed == [" → ".join(ends) for ends in itertools.pairwise(holes.split())], "another back"
-    missing = expected - {(top.number, under.number) for top, under in crossings_on(key)}
+    missing = expected - numbered_crossings_on(checked_panels(key))
     assert not missing, f"the key leaves out {sorted(missing)}"
 
 
-def check_puzzle(page):
+def check_puzzle_side(panel):
     """Predicts each crossing from the printed numbers alone, and so shows that it gives nothing more
     away. Yields whether they tell which thread is later, and how many of the two are numbered."""
-    for side, first in [("front", 1), ("back", 2)]:
-        threads = threads_on(page, side)
-        unprinted = set(range(first, 2 * len(threads) + 1, 2)) - {each.number for each in threads}
+    first = 1 if panel.side == "front" else 2
+    printed = {thread.number for thread in panel.threads}
+    unprinted = set(range(first, 2 * len(panel.threads) + 1, 2)) - printed
 
-        def possible(thread):
-            return {thread.number} if thread.number else unprinted
+    def possible(thread):
+        return {thread.number} if thread.number else unprinted
 
-        def height(thread):
-            return min(possible(thread)), sorted((int(hole[1:]), hole[0]) for hole in thread.stitch[1])
+    def height(thread):
+        return min(possible(thread)), sorted((int(hole[1:]), hole[0]) for hole in thread.stitch[1])
 
-        for under, top in itertools.combinations(threads, 2):
-            if cross(top, under):
-                assert max(possible(top)) > min(possible(under)), "the numbers rule a crossing out"
-                assert height(top) > height(under), "a crossing tells more than the numbers do"
-                is_told = min(possible(top)) > max(possible(under))
-                yield f"{'told' if is_told else 'untold'} by {bool(top.number) + bool(under.number)}"
+    for top, under in crossings_on(panel):
+        assert max(possible(top)) > min(possible(under)), "the numbers rule a crossing out"
+        assert height(top) > height(under), "a crossing tells more than the numbers do"
+        is_told = min(possible(top)) > max(possible(under))
+        yield f"{'told' if is_told else 'untold'} by {bool(top.number) + bool(under.number)}"
+
+
+def check_key_side(panel):
+    """Yields a name for the kind of each crossing, which has to have the later thread on top."""
+    for top, under in crossings_on(panel):
+        assert top.number > under.number, "the key can't be sewn as it's drawn"
+        yield "curved" if max(len(top.line), len(under.line)) > 2 else panel.side
 
 
 def check_chart(chart, seed):
     """Returns a name for each kind of crossing that was checked."""
-    _, (puzzle, key) = run_program(chart, seed)
-    kinds = list(check_puzzle(puzzle))
-    for top, under in crossings_on(key):
-        assert top.number > under.number, "the key can't be sewn as it's drawn"
-        kinds.append("curved" if max(len(top.line), len(under.line)) > 2 else top.stitch[0])
-    return kinds
+    _, pages = run_program(chart, seed)
+    puzzle, key = map(checked_panels, pages)
+    return [kind for checked in [*map(check_puzzle_side, puzzle), *map(check_key_side, key)]
+            for kind in checked]
 
 
 def main():

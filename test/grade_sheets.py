@@ -7,8 +7,9 @@ import sys
 
 sys.dont_write_bytecode = True
 from helpers.charts import CROSSES, FLAG, LARGEST_GRID, LARGEST_LATTICE, random_chart
+from helpers.checks import assert_legible, assert_level_is_clear
 from helpers.program import run_program
-from helpers.reading import level_on, read_sheet
+from helpers.reading import level_on, numbers_on, read_panels, steps_on
 
 LIMITS = {"easy": 5, "medium": 20, "hard": 80}
 
@@ -75,7 +76,12 @@ def nudges_for(puzzle, key):
 
 def checked_level(chart, seed):
     printed, pages = run_program(chart, seed)
-    (puzzle, _, _), (_, _, listed) = map(read_sheet, pages)
+    puzzle_panels, key_panels = map(read_panels, pages)
+    assert_legible(pages[0], puzzle_panels)
+    assert_legible(pages[1], key_panels)
+    assert_level_is_clear(pages[0])
+
+    puzzle, listed = numbers_on(puzzle_panels), steps_on(pages[1])
     key = {int(number): Pass((side, frozenset([start, finish])), start, finish)
            for number, side, start, _, finish in map(str.split, listed)}
     enough = (level for level, limit in LIMITS.items() if settle(puzzle, {}, limit) == key)

@@ -8,8 +8,10 @@ from fractions import Fraction
 sys.dont_write_bytecode = True
 from helpers.charts import (CROSSES, FAR_DASHES, FLAG, LARGEST_GRID, LARGEST_LATTICE, LONG_DASH,
                             SPLIT_LINE, TWO_ROWS, bare_grid, random_chart)
+from helpers.checks import assert_legible, assert_level_is_clear
 from helpers.program import run_program
-from helpers.reading import arguments_of, drawing_on, level_on, read_sheet, with_class
+from helpers.reading import (arguments_of, arrows_on, drawing_on, level_on, numbers_on, read_panels,
+                             steps_on, with_class)
 
 WARNING = "Crossings are no clue: the thread on top may have been sewn first."
 
@@ -92,14 +94,21 @@ def count_routes(numbers):
     return sum(go_on(hole, None, set(numbers)) for hole in holes)
 
 
-def make_puzzle(chart, seed):
+def checked_puzzle(chart, seed):
     """Returns the puzzle's stitches and numbers, once its key and paper have been checked."""
     printed, pages = run_program(chart, seed)
     assert_right_paper(pages, printed[1:-1])
     assert printed[-1].startswith(f"Level: {level_on(pages[0])}. Seed: {seed}. ")
+    assert_level_is_clear(pages[0])
     assert_warns_of_crossings(*pages)
-    (puzzle, *spoilers), (key, arrows, listed) = map(read_sheet, pages)
-    assert not any(spoilers) and puzzle.keys() == key.keys()
+    puzzle_panels, key_panels = map(read_panels, pages)
+    assert_legible(pages[0], puzzle_panels)
+    assert_legible(pages[1], key_panels)
+    assert not arrows_on(puzzle_panels) and not steps_on(pages[0]), "the puzzle has spoilers"
+
+    puzzle, key = numbers_on(puzzle_panels), numbers_on(key_panels)
+    arrows, listed = arrows_on(key_panels), steps_on(pages[1])
+    assert puzzle.keys() == key.keys()
     assert all(number in [None, key[stitch]] for stitch, number in puzzle.items())
     assert sorted(key.values()) == list(range(1, len(listed) + 1))
 
@@ -108,7 +117,7 @@ def make_puzzle(chart, seed):
         [next_hole] = ends - {hole}
         assert side == ("front" if number % 2 else "back")
         assert listed[number - 1] == f"{number} {side} {hole} → {next_hole}"
-        assert arrows[side, ends] == next_hole, "an arrow points backward"
+        assert arrows[number] == next_hole, "an arrow points backward"
         hole = next_hole
     return puzzle
 
@@ -124,20 +133,20 @@ def assert_fair(puzzle):
 
 
 def main():
-    front = {"-".join(sorted(ends)) for ends in front_of(make_puzzle(FLAG, 1))}
+    front = {"-".join(sorted(ends)) for ends in front_of(checked_puzzle(FLAG, 1))}
     assert front == set("A1-D1 A1-A3 A1-B2 C2-D1 B2-C2 C2-D3 A3-D3 A3-A4 D4-E4".split())
 
     for chart in [FLAG, SPLIT_LINE, LONG_DASH, TWO_ROWS, CROSSES]:
         for seed in [1, 2, 3]:
-            assert_fair(make_puzzle(chart, seed))
+            assert_fair(checked_puzzle(chart, seed))
 
-    assert_fair(make_puzzle(TWO_ROWS, 902))  # A thread could be bowed along another here.
-    assert_fair(make_puzzle(FAR_DASHES, 397))  # And two bowed threads could merge here.
+    assert_fair(checked_puzzle(TWO_ROWS, 902))  # A thread could be bowed along another here.
+    assert_fair(checked_puzzle(FAR_DASHES, 397))  # And two bowed threads could merge here.
 
     for seed in range(100):
         chart, stitches = random_chart(random.Random(seed))
         print(f"Random chart {seed}:", end=" ", flush=True)
-        puzzle = make_puzzle(chart, seed)
+        puzzle = checked_puzzle(chart, seed)
         assert front_of(puzzle) == stitches
         if len(stitches) <= 10:  # Counting routes takes too long on more.
             assert_fair(puzzle)
@@ -145,10 +154,10 @@ def main():
     for rows, columns in itertools.product(range(1, 27), repeat=2):
         if rows * columns > 2:
             print(f"{rows} by {columns} holes:", end=" ", flush=True)
-            make_puzzle(bare_grid(rows, columns), 1)
+            checked_puzzle(bare_grid(rows, columns), 1)
 
     for chart in [LARGEST_LATTICE, LARGEST_GRID]:
-        assert len(make_puzzle(chart, 1)) == 119
+        assert len(checked_puzzle(chart, 1)) == 119
 
 
 if __name__ == "__main__":
