@@ -2,6 +2,7 @@
 """Finds where threads cross in the built program's pictures, and checks that they do on cloth, and
 which one is on top."""
 import collections
+import dataclasses
 import itertools
 import random
 import sys
@@ -13,36 +14,54 @@ from helpers.checks import assert_legible
 from helpers.program import run_program
 from helpers.reading import read_panels, with_class
 
-# The chart, seed and options, what's printed, and every crossing as (top, under).
+
+@dataclasses.dataclass
+class Case:
+    """A run whose crossings are checked. Any field after the options that's given is checked too.
+    A crossing is two numbers, as (top, under)."""
+    chart: str
+    seed: int
+    options: tuple = ()
+    printed: list = None
+    route: str = None  # The holes that the needle goes through.
+    both_show_just: set = None
+    key_shows: set = frozenset()  # It may show more, where stitches only touch on cloth.
+
+
+def summary(stitches, numbered, seed, level="easy", nudges=0, paper="A4"):
+    return [f"Saved puzzle.svg, key.svg and nudges.txt: {stitches} stitches, {numbered} numbered.",
+            f"Print both on {paper} paper.", f"Level: {level}. Seed: {seed}. Nudges: {nudges}."]
+
+
 CASES = [
-    ("o-o\n X|\no o\n", 4, [], "7 stitches, 2", "easy", 0, {(3, 1)}),
-    ("o o\n|/|\no |\n| |\no-o\n", 5, [], "9 stitches, 3", "easy", 0, {(4, 2)}),
-    ("o o\n|X|\no-o\n|/|\no o\n", 7, [], "15 stitches, 5", "easy", 0, {(13, 3), (8, 6)}),
-    (". o .\n  |\\\no o o\n \\  |\no o o\n \\ \\|\n. o-o\n", 7, [], "15 stitches, 3", "easy", 0,
-     {(4, 2), (6, 4)}),
-    ("o-o o\n|\\|/\no-o o\n /|\\|\no o o\n", 6, [], "19 stitches, 5", "easy", 0,
-     {(4, 2), (14, 4), (16, 12)}),
-    ("o-o\n|\no-o\n X|\no o\n", 9, ["--level", "medium"], "11 stitches, 2", "medium", 1, {(7, 3)}),
-    ("o-o-o\n", 1, [], "3 stitches, 1", "easy", 0, set()),
-]
+    Case("o-o\n X|\no o\n", 4, printed=summary(7, 2, seed=4), both_show_just={(3, 1)}),
+    Case("o o\n|/|\no |\n| |\no-o\n", 5, printed=summary(9, 3, seed=5), both_show_just={(4, 2)}),
+    Case("o o\n|X|\no-o\n|/|\no o\n", 7, printed=summary(15, 5, seed=7),
+         both_show_just={(13, 3), (8, 6)}),
+    Case(". o .\n  |\\\no o o\n \\  |\no o o\n \\ \\|\n. o-o\n", 7, printed=summary(15, 3, seed=7),
+         both_show_just={(4, 2), (6, 4)}),
+    Case("o-o o\n|\\|/\no-o o\n /|\\|\no o o\n", 6, printed=summary(19, 5, seed=6),
+         both_show_just={(4, 2), (14, 4), (16, 12)}),
+    Case("o-o\n|\no-o\n X|\no o\n", 9, options=("--level", "medium"),
+         printed=summary(11, 2, seed=9, level="medium", nudges=1), both_show_just={(7, 3)}),
+    Case("o-o-o\n", 1, printed=summary(3, 1, seed=1), both_show_just=set()),
 
-# Backs with a curved stitch: the chart and seed, the counts, the holes that the needle goes through,
-# and the crossings that the key has to show.
-CURVED_CASES = [
-    ("o---o-o---o-o\n\n            o-o-o-o\n", 1, "13 stitches, 1",
-     "C1 D1 J2 I2 H2 I2 F1 G1 H2 G2 F1 D1 C1 A1", {(6, 2), (8, 2), (10, 2), (8, 6)}),
-    ("o-o---o-o o-o-o\n \\\no-o---o       o-----o\n", 1, "17 stitches, 2",
-     "K2 H2 H1 G1 B2 A2 B1 D1 B2 A1 B1 A1 B2 D2 D1 E1 F1 G1", {(14, 4), (12, 6)}),
-    ("o---o-o---o-o---o-----o\n", 1, "11 stitches, 2", "A1 C1 F1 G1 D1 C1 D1 F1 I1 G1 I1 L1", set()),
-]
+    # These backs have a curved stitch.
+    Case("o---o-o---o-o\n\n            o-o-o-o\n", 1, printed=summary(13, 1, seed=1),
+         route="C1 D1 J2 I2 H2 I2 F1 G1 H2 G2 F1 D1 C1 A1", key_shows={(6, 2), (8, 2), (10, 2), (8, 6)}),
+    Case("o-o---o-o o-o-o\n \\\no-o---o       o-----o\n", 1, printed=summary(17, 2, seed=1),
+         route="K2 H2 H1 G1 B2 A2 B1 D1 B2 A1 B1 A1 B2 D2 D1 E1 F1 G1", key_shows={(14, 4), (12, 6)}),
+    Case("o---o-o---o-o---o-----o\n", 1, printed=summary(11, 2, seed=1),
+         route="A1 C1 F1 G1 D1 C1 D1 F1 I1 G1 I1 L1"),
+    Case("o-o-o o-o-o\n\n              o-o---o   o-o-o\n", 30, printed=summary(15, 1, seed=30, paper="A3"),
+         key_shows={(10, 2)}),
 
-# Charts and seeds whose clearest curves miss a crossing, or make one that isn't on the cloth.
-MISLEADING = [
-    ("  o       o     o---o---o\n  |\n  o-----o-o\n", 31),
-    ("o       o-----o---o---o\n|\no-----o-o\n", 1),
-    ("                  o---o-o\n\no-o---o   o-o-o-o\n", 3),
-    ("    o         o o-----o---o\n     \\         \\\no-----o-o-----o o\n", 2),
-    ("                        o-o\n\no---o-----o   o-o-----o-o-o\n\no---o---o-o\n", 104),
+    # The clearest curves for these miss a crossing, or make one that isn't on the cloth.
+    Case("  o       o     o---o---o\n  |\n  o-----o-o\n", 31),
+    Case("o       o-----o---o---o\n|\no-----o-o\n", 1),
+    Case("                  o---o-o\n\no-o---o   o-o-o-o\n", 3),
+    Case("    o         o o-----o---o\n     \\         \\\no-----o-o-----o o\n", 2),
+    Case("                        o-o\n\no---o-----o   o-o-----o-o-o\n\no---o---o-o\n", 104),
 ]
 
 
@@ -115,24 +134,6 @@ def checked_panels(page):
     return panels
 
 
-def check_case(chart, seed, options, counts, level, nudges, expected):
-    printed, pages = run_program(chart, seed, *options)
-    assert printed == [f"Saved puzzle.svg, key.svg and nudges.txt: {counts} numbered.",
-                       "Print both on A4 paper.", f"Level: {level}. Seed: {seed}. Nudges: {nudges}."]
-    for page in pages:
-        assert numbered_crossings_on(checked_panels(page)) == expected
-
-
-def check_curved_case(chart, seed, counts, holes, expected):
-    printed, (_, key) = run_program(chart, seed)
-    assert printed == [f"Saved puzzle.svg, key.svg and nudges.txt: {counts} numbered.",
-                       "Print both on A4 paper.", f"Level: easy. Seed: {seed}. Nudges: 0."]
-    listed = [step[-1].text for step in with_class(key, "step")]
-    assert listed == [" → ".join(ends) for ends in itertools.pairwise(holes.split())], "another back"
-    missing = expected - numbered_crossings_on(checked_panels(key))
-    assert not missing, f"the key leaves out {sorted(missing)}"
-
-
 def check_puzzle_side(panel):
     """Predicts each crossing from the printed numbers alone, and so shows that it gives nothing more
     away. Yields whether they tell which thread is later, and how many of the two are numbered."""
@@ -160,25 +161,30 @@ def check_key_side(panel):
         yield "curved" if max(len(top.line), len(under.line)) > 2 else panel.side
 
 
-def check_chart(chart, seed):
+def check_case(case):
     """Returns a name for each kind of crossing that was checked."""
-    _, pages = run_program(chart, seed)
+    printed, pages = run_program(case.chart, case.seed, *case.options)
     puzzle, key = map(checked_panels, pages)
-    return [kind for checked in [*map(check_puzzle_side, puzzle), *map(check_key_side, key)]
-            for kind in checked]
+    if case.printed is not None:
+        assert printed == case.printed
+    if case.route is not None:
+        listed = [step[-1].text for step in with_class(pages[1], "step")]
+        assert listed == [" → ".join(ends) for ends in itertools.pairwise(case.route.split())], "another back"
+    if case.both_show_just is not None:
+        assert numbered_crossings_on(puzzle) == numbered_crossings_on(key) == case.both_show_just
+    if case.key_shows:
+        missing = case.key_shows - numbered_crossings_on(key)
+        assert not missing, f"the key leaves out {sorted(missing)}"
+
+    return ([kind for panel in puzzle for kind in check_puzzle_side(panel)]
+            + [kind for panel in key for kind in check_key_side(panel)])
 
 
 def main():
-    for case in CASES:
-        check_case(*case)
-    for case in CURVED_CASES:
-        check_curved_case(*case)
-
-    cases = [(random_chart(random.Random(seed))[0], seed) for seed in range(60)]
-    cases += [(chart, seed) for chart in [FLAG, CROSSES, TWO_ROWS] for seed in range(10)]
-    cases += MISLEADING + [case[:2] for case in CURVED_CASES]
-    cases += [(LARGEST_LATTICE, 1), (LARGEST_GRID, 1)]
-    kinds = collections.Counter(kind for case in cases for kind in check_chart(*case))
+    cases = CASES + [Case(random_chart(random.Random(seed))[0], seed) for seed in range(60)]
+    cases += [Case(chart, seed) for chart in [FLAG, CROSSES, TWO_ROWS] for seed in range(10)]
+    cases += [Case(LARGEST_LATTICE, 1), Case(LARGEST_GRID, 1)]
+    kinds = collections.Counter(kind for case in cases for kind in check_case(case))
     print(kinds)
     assert kinds.keys() == {"front", "back", "curved", "told by 2", "told by 1", "untold by 1",
                             "untold by 0"}, "a kind wasn't tried"
