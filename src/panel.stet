@@ -1,6 +1,6 @@
 // Draws a panel, which is one side of the cloth under its caption, as SVG.
 import markup
-import ./cloth { Hole, Side, column_letter, Stitch }
+import ./cloth { Hole, Side, Stitch, column_letter }
 import ./geometry { Curve, Point }
 import ./layout { Thread, seen_at }
 import ./spreading { Grid, Sides, label_radius }

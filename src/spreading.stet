@@ -37,8 +37,8 @@ pub fn Sides.new(corner: Hole, stitches: [Stitch], widest_gap: Int = max_hole_ga
   }
 
   sorted = in_reading_order(stitches)
-  spread_out(hole_gaps(corner, widest_gap)
-    .map(hole_gap => Grid { corner, stitches: sorted, hole_gap }))
+  gaps = hole_gaps(corner, widest_gap)
+  spread_out(gaps.map(hole_gap => Grid { corner, stitches: sorted, hole_gap }))
 }
 
 // Nothing that's drawn from the sides can tell in what order their stitches were sewn.

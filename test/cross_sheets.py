@@ -48,13 +48,14 @@ CASES = [
 
     # These backs have a curved stitch.
     Case("o---o-o---o-o\n\n            o-o-o-o\n", 1, printed=summary(13, 1, seed=1),
-         route="C1 D1 J2 I2 H2 I2 F1 G1 H2 G2 F1 D1 C1 A1", key_shows={(6, 2), (8, 2), (10, 2), (8, 6)}),
+         route="C1 D1 J2 I2 H2 I2 F1 G1 H2 G2 F1 D1 C1 A1",
+         key_shows={(6, 2), (8, 2), (10, 2), (8, 6)}),
     Case("o-o---o-o o-o-o\n \\\no-o---o       o-----o\n", 1, printed=summary(17, 2, seed=1),
          route="K2 H2 H1 G1 B2 A2 B1 D1 B2 A1 B1 A1 B2 D2 D1 E1 F1 G1", key_shows={(14, 4), (12, 6)}),
     Case("o---o-o---o-o---o-----o\n", 1, printed=summary(11, 2, seed=1),
          route="A1 C1 F1 G1 D1 C1 D1 F1 I1 G1 I1 L1"),
-    Case("o-o-o o-o-o\n\n              o-o---o   o-o-o\n", 30, printed=summary(15, 1, seed=30, paper="A3"),
-         key_shows={(10, 2)}),
+    Case("o-o-o o-o-o\n\n              o-o---o   o-o-o\n", 30,
+         printed=summary(15, 1, seed=30, paper="A3"), key_shows={(10, 2)}),
 
     # The clearest curves for these miss a crossing, or make one that isn't on the cloth.
     Case("  o       o     o---o---o\n  |\n  o-----o-o\n", 31),
@@ -82,7 +83,8 @@ def cross(one, other):
 
 def crossings_on(panel):
     """Returns each pair of threads that cross, as (top, under)."""
-    return [(top, under) for under, top in itertools.combinations(panel.threads, 2) if cross(top, under)]
+    pairs = itertools.combinations(panel.threads, 2)
+    return [(top, under) for under, top in pairs if cross(top, under)]
 
 
 def numbered_crossings_on(panels):
@@ -169,7 +171,8 @@ def check_case(case):
         assert printed == case.printed
     if case.route is not None:
         listed = [step[-1].text for step in with_class(pages[1], "step")]
-        assert listed == [" → ".join(ends) for ends in itertools.pairwise(case.route.split())], "another back"
+        passes = itertools.pairwise(case.route.split())
+        assert listed == [" → ".join(ends) for ends in passes], "another back"
     if case.both_show_just is not None:
         assert numbered_crossings_on(puzzle) == numbered_crossings_on(key) == case.both_show_just
     if case.key_shows:

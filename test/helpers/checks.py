@@ -64,7 +64,8 @@ def assert_numbers_are_clear(panel):
         assert math.dist(one.center, other.center) > 26, "numbers touch"
         assert one.touched != other.touched, "a stitch has two numbers"
     for badge in panel.badges:
-        assert all(math.dist(badge.center, hole) > 19.5 for hole in panel.holes), "a number covers a hole"
+        for hole in panel.holes:
+            assert math.dist(badge.center, hole) > 19.5, "a number covers a hole"
         assert len(badge.touched) == 1, "a number's stitch is unclear"
         assert distance(badge.center, badge.touched[0]) < 0.5, "a number is off its stitch"
         assert_digits_fit(badge.element, panel.element)
